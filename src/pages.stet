@@ -1,0 +1,63 @@
+// How the device carries out a write: it never leaves the page that it starts in.
+
+pub type PageSize = Size where it >= 1
+
+// One write to a device whose pages have `page_size` bytes.
+pub data Write { address: Size, bytes: List<u8>, page_size: PageSize }
+
+// The specification's formula for where byte i goes.
+pub spec fn target(write: Write, i: Int) -> Int {
+  write.address / write.page_size * write.page_size + (write.address + i) % write.page_size
+}
+
+// Whether the first byte of the span and the last are in different pages.
+pub spec fn crosses_boundary(write: Write) -> Bool {
+  last = write.address + write.bytes.size - 1
+  write.bytes.size > 0 and write.address / write.page_size != last / write.page_size
+}
+
+pub fn Write.page_start(self) -> Int { @address - @address % @page_size }
+
+// The address just after the page.
+pub fn Write.page_end(self) -> Int { @page_start() + @page_size }
+
+pub fn Write.wraps(self) -> Bool {
+  claim result == crosses_boundary(self)
+
+  @address + @bytes.size > @page_end()
+}
+
+// Whether every byte lands in a memory of this size, whose last page may be incomplete.
+pub fn Write.fits(self, memory_size: Size) -> Bool {
+  min(@address + @bytes.size, @page_end()) <= memory_size
+}
+
+pub fn Write.apply(self, edit memory: [u8]) {
+  require @fits(memory.size)
+
+  // Each byte is where the formula says. A write of more than a page overwrites its own start, so
+  // only its last page of bytes is left.
+  claim every i in max(@bytes.size - @page_size, 0)..@bytes.size {
+    memory[target(self, i)] == @bytes[i]
+  }
+
+  // No other byte changes.
+  claim every at in 0..memory.size {
+    memory[at] == (old memory)[at] or any i in 0..@bytes.size { target(self, i) == at }
+  }
+
+  // Whatever the formula says, no other page is harmed.
+  claim every at in 0..memory.size {
+    if at / @page_size != @address / @page_size { memory[at] == (old memory)[at] }
+  }
+
+  // A write that needs no warning is an ordinary one.
+  claim if not @wraps() {
+    every at in 0..memory.size {
+      is_written = @address <= at < @address + @bytes.size
+      memory[at] == if is_written { @bytes[at - @address] } else { (old memory)[at] }
+    }
+  }
+
+  for i, byte in @bytes { memory[@page_start() + (@address + i) % @page_size] = byte }
+}
