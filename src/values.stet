@@ -1,0 +1,115 @@
+// The kinds of field, and how each keeps its value in bytes.
+import half { F16 }
+
+pub type ByteOrder = little | big
+pub type Bit = Int where 0 <= it <= 7
+pub type Length = Size where it >= 1
+
+// `count` is how many different numbers an integer of this width can hold.
+pub table Width | size: Length | count: i128 {
+  bits8         | 1            | 0x100
+  bits16        | 2            | 0x1_0000
+  bits32        | 4            | 0x1_0000_0000
+  bits64        | 8            | 0x1_0000_0000_0000_0000
+}
+
+// A signed integer is in two's complement.
+pub data Integer { width: Width, is_signed: Bool, order: ByteOrder }
+
+pub fn Integer.lowest(self) -> i128 {
+  if @is_signed { -@width.count / 2 } else { 0 }
+}
+
+pub fn Integer.highest(self) -> i128 { @lowest() + @width.count - 1 }
+
+pub type Kind = integer(Integer) | half(ByteOrder) | flag(Bit) | text(Length) | bytes(Length)
+
+// A text has all of its field's bytes, including the zeros that pad it.
+pub type Value = integer(i128) | half(F16) | flag(Bool) | text(List<u8>) | bytes(List<u8>)
+
+// The number of bytes that a field of this kind touches.
+pub fn Kind.size(self) -> Length {
+  match self {
+    :integer(integer) => integer.width.size
+    :half(_) => 2
+    :flag(_) => 1
+    :text(length) | :bytes(length) => length
+  }
+}
+
+pub fn Kind.can_hold(self, value: Value) -> Bool {
+  match self {
+    :integer(integer) => value is :integer(n) and integer.lowest() <= n <= integer.highest()
+    :half(_) => value is :half(_)
+    :flag(_) => value is :flag(_)
+    :text(length) => value is :text(bytes) and bytes.size == length
+    :bytes(length) => value is :bytes(bytes) and bytes.size == length
+  }
+}
+
+fn read_unsigned(bytes: [u8], width: Width, order: ByteOrder) -> u64 {
+  require bytes.size == width.size
+  claim result < width.count
+
+  match (width, order) {
+    (:bits8, _) => bytes[0]
+    (:bits16, :little) => bytes.load_le16(0)
+    (:bits16, :big) => bytes.load_be16(0)
+    (:bits32, :little) => bytes.load_le32(0)
+    (:bits32, :big) => bytes.load_be32(0)
+    (:bits64, :little) => bytes.load_le64(0)
+    (:bits64, :big) => bytes.load_be64(0)
+  }
+}
+
+fn unsigned_bytes(n: u64, width: Width, order: ByteOrder) -> List<u8> {
+  require n < width.count
+  claim result.size == width.size and read_unsigned(result, width, order) == n
+
+  match order {
+    :little => copy n.le_bytes()[..width.size]
+    :big => copy n.be_bytes()[8 - width.size..]
+  }
+}
+
+pub fn Kind.decode(self, bytes: [u8]) -> Value {
+  require bytes.size == @size()
+
+  match self {
+    :integer(integer) => {
+      n = i128(read_unsigned(bytes, integer.width, integer.order))
+      :integer(if n > integer.highest() { n - integer.width.count } else { n })
+    }
+    :half(order) => :half(F16.from_bits(u16(read_unsigned(bytes, :bits16, order))))
+    :flag(bit) => :flag(has_bit(bytes[0], bit))
+    :text(_) => :text(bytes)
+    :bytes(_) => :bytes(bytes)
+  }
+}
+
+fn has_bit(byte: u8, bit: Bit) -> Bool { ((byte >> bit) & 1) == 1 }
+
+// Returns the bytes that replace `current`, which a flag shares with the rest of its byte.
+pub fn Kind.encode(self, value: Value, current: [u8]) -> List<u8> {
+  require @can_hold(value), current.size == @size()
+  claim result.size == @size() and @decode(result) == value
+  claim if self is :flag(bit) {
+    every other: Bit {
+      if other != bit { has_bit(result[0], other) == has_bit(current[0], other) }
+    }
+  }
+
+  match (self, value) {
+    (:integer(integer), :integer(n)) => {
+      unsigned = if n < 0 { n + integer.width.count } else { n }
+      unsigned_bytes(u64(unsigned), integer.width, integer.order)
+    }
+    (:half(order), :half(number)) => unsigned_bytes(number.bits(), :bits16, order)
+    (:flag(bit), :flag(is_on)) => {
+      mask = u8(1) << bit
+      [if is_on { current[0] | mask } else { current[0] & ~mask }]
+    }
+    (_, :text(bytes) | :bytes(bytes)) => bytes
+    else => panic("the field can hold the value")
+  }
+}
