@@ -1,0 +1,29 @@
+import ./layout_file
+
+// `across` has two bytes in each of the first two pages.
+fn sample_layout() -> Layout {
+  layout_file.parse("version 1\npage 4\n1 a flag 0\n1 b flag 1\n2 across bytes 4\n6 last u16be")
+}
+
+test "a read crosses pages, but stops at the image's end" {
+  fields = sample_layout().fields
+  expect read_field([1, 0, 2, 3, 4, 5, 6], fields[3]) == :bytes([2, 3, 4, 5])
+  expect read_field([1, 0, 2, 3, 4, 5, 6], fields[4]) is none
+  expect read_field([1, 0, 2, 3, 4, 5, 1, 0], fields[4]) == :integer(256)
+}
+
+test "a flag is written with the rest of its byte" {
+  expect field_write([1, 0xf1], sample_layout().fields[2], :flag(true), 4)
+    == Write { address: 1, bytes: [0xf3], page_size: 4 }
+}
+
+test "a write that wraps changes the fields at the start of its page" {
+  layout = sample_layout()
+  memory: List<u8> = [1, 0, 0, 0, 0, 0, 0, 0]
+  write = field_write(memory, layout.fields[3], :bytes([7, 8, 9, 2]), layout.page_size)
+  expect changes(memory, layout, write) == [
+    Change { name: "version", before: :integer(1), after: :integer(9) },
+    Change { name: "b", before: :flag(false), after: :flag(true) },
+    Change { name: "across", before: :bytes([0, 0, 0, 0]), after: :bytes([7, 8, 0, 0]) },
+  ]
+}
