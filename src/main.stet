@@ -1,1 +1,71 @@
-fn main() {}
+// eeprom LAYOUT... [--image FILE]
+//
+// Reads the layout files, and then takes commands until the input ends.
+import cli
+import io
+import ./catalog { Catalog }
+import ./commands { Refusal }
+import ./dialog
+import ./layout_file
+import ./shell { Next, Shell }
+
+type LayoutFiles = List<cli.File> where it.size > 0
+
+// Reads and writes the fields of an EEPROM image. Type help in the shell for its commands.
+data Options {
+  layouts: LayoutFiles,  // one file for each layout version
+  image: cli.File?,      // load this image first
+}
+
+Options is cli.Cli { layouts as "LAYOUT", image as "-i --image FILE" }
+
+fn read_catalog(files: [cli.File]) -> Catalog {
+  var catalog = Catalog.new()
+  for file in files {
+    contents = io.read(file.path()) catch e { fail Refusal { message: "{e.unquoted()}" } }
+    layout = layout_file.parse(contents) catch e {
+      line = if e.line_number is some(number) { ":{number}" } else { "" }
+      fail Refusal { message: "{file.text()}{line}: {e.message}" }
+    }
+
+    if catalog.has(layout.version) {
+      fail Refusal { message: "{file.text()}: an earlier file has version {layout.version} too" }
+    }
+
+    catalog.add(layout)
+  }
+
+  catalog
+}
+
+fn start(options: Options) -> Shell {
+  var shell = Shell.new(read_catalog(options.layouts))
+  if options.image is some(file) { _ = shell.run(:load(file.text())) }
+  shell
+}
+
+fn take_command(edit shell: Shell) -> Next {
+  line = dialog.read_command() else return :leave
+  command = commands.parse(line) else return :carry_on
+  shell.run(command)
+}
+
+fn main() -> u8 {
+  options = cli.read<Options>("eeprom") catch e { return cli.report(e) }
+  var shell = start(options) catch e {
+    dialog.complain("eeprom: {e.message}")
+    return 2
+  }
+
+  loop {
+    next = take_command(edit shell) catch Refusal(refusal) {
+      dialog.complain("error: {refusal.message}")
+
+      // The rest of a script counts on this command, and could go on to save a half-done patch.
+      if not Terminal.is_terminal(:input) { return 1 }
+      continue
+    }
+
+    if next == :leave { return 0 }
+  }
+}

@@ -1,0 +1,51 @@
+// The shell's command language.
+
+// Why a command wasn't carried out, in words for the user.
+pub data Refusal { message: Text }
+
+pub table Verb | operands: Str | purpose: Str {
+  load         | "FILE"        | "load an image"
+  fields       | ""            | "list every field, with its place and its value"
+  read         | "FIELD"       | "show a field's value"
+  help         | ""            | "show this list"
+  quit         | ""            | "leave the shell"
+}
+
+pub type Command = load(file_name: Text) | fields | read(field: Text) | help | quit
+
+fn Verb.usage(self) -> Text { "{@name} {@operands}".trim() }
+
+pub fn help() -> Text {
+  Verb.all.map(verb => "{verb.usage().pad_end(24)}{verb.purpose}").join("\n")
+}
+
+const blanks = ascii_set(" \t")
+
+// Returns the first word, and the rest without the blanks around it.
+fn split_word(text: Str) -> (Str, Str) {
+  end = text.find_in(blanks) else text.size
+  (text[..end], text[end..].trim())
+}
+
+// A file's name or a value is the rest of the line, so it needs no quotes for its spaces.
+fn parse_operands(verb: Verb, rest: Str) -> Command? {
+  count = rest.words().count()
+  match verb {
+    :load => if count >= 1 { :load(rest) } else { none }
+    :fields => if count == 0 { :fields } else { none }
+    :read => if count == 1 { :read(rest) } else { none }
+    :help => if count == 0 { :help } else { none }
+    :quit => if count == 0 { :quit } else { none }
+  }
+}
+
+// Returns none for a blank line or a comment.
+pub fn parse(line: Str) -> Command? {
+  text = line.trim()
+  if text.has('\n') { fail Refusal { message: "give one command at a time" } }
+  if text.is_empty() or text.starts_with("#") { return none }
+
+  (word, rest) = split_word(text)
+  verb = Verb.from_name(word) else fail Refusal { message: "there's no command '{word}'; try help" }
+  parse_operands(verb, rest) else fail Refusal { message: "usage: {verb.usage()}" }
+}

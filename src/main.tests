@@ -1,0 +1,98 @@
+// These tests run the real main on a simulated machine.
+import server/scenarios { CommandResult, run_command, write_file }
+
+const v1_layout: [u8] = embed "../examples/v1.layout"
+const v2_layout: [u8] = embed "../examples/v2.layout"
+const board: [u8] = embed "../examples/board.bin"
+
+fn with_tool(scene: fn()) {
+  files: List<(Str, [u8])> = [
+    ("v1", v1_layout),
+    ("v2", v2_layout),
+    ("board", board),
+    ("short", board[..19]),
+    ("blank", [0xff, 0xff]),
+    ("empty", []),
+  ]
+  scenarios.run(main, autostart: false, files: files, scene)
+}
+
+const loaded = "loaded board (64 bytes): layout version 2, with 16-byte pages\n"
+
+// Runs a script on the example board. The result leaves out the line that says it's loaded.
+fn on_board(script: Str) -> CommandResult {
+  result = run_command("v1 v2 -i board", input: script)
+  expect result.stdout.starts_with(loaded)
+  CommandResult { ..result, stdout: result.stdout.trim_prefix(loaded) }
+}
+
+fn refused(message: Str) -> CommandResult {
+  CommandResult { exit_code: 1, stderr: "error: {message}\n" }
+}
+
+test "fields are read by the image's own layout version" with scenarios {
+  with_tool(() => {
+    expect on_board("read gain\n\n# a comment\nread serial\nquit\nread gain")
+      == CommandResult { stdout: "gain = 1.5 (0x3e00)\nserial = \"SN-004217\"\n" }
+    expect on_board("fields").stdout.lines() == [
+      "0x0000  version  u8             2",
+      "0x0001  serial   text 11        \"SN-004217\"",
+      "0x000c  heater   flag 0         on",
+      "0x000c  debug    flag 7         off",
+      "0x000d  trim     i8             -3",
+      "0x0010  gain     f16le          1.5 (0x3e00)",
+      "0x0012  offset   f16le          -0.25 (0xb400)",
+      "0x0014  mac      bytes 6        02 00 5e 10 0a 07",
+      "0x001a  hours    u32le          1200 (0x4b0)",
+      "0x001e  cycles   u32le (wraps)  87 (0x57)",
+    ]
+
+    write_file("old", "\u{1}OLD\0\0\0\0\0\0\0<")
+    expect on_board("load old\nread gain").stdout
+      == "loaded old (12 bytes): layout version 1, with 16-byte pages\ngain = 1 (0x3c00)\n"
+  })
+}
+
+test "what there is of a short or a blank image can be read" with scenarios {
+  with_tool(() => {
+    expect on_board("load short\nread gain\nread offset") == CommandResult {
+      ..refused("offset runs past the end of the image, which has 19 bytes"),
+      stdout: "loaded short (19 bytes): layout version 2, with 16-byte pages; "
+        + "the image is too short for 4 fields\ngain = 1.5 (0x3e00)\n",
+    }
+
+    expect on_board("load short\nfields").stdout.contains("u32le          (past the image's end)")
+    expect on_board("load blank\nfields").stdout.lines() == [
+      "loaded blank (2 bytes): no layout was given for version 255, so the only field is version",
+      "0x0000  version  u8  255 (0xff)",
+    ]
+  })
+}
+
+test "a script stops at its first error" with scenarios {
+  with_tool(() => {
+    expect on_board("read gian\nread gain") == refused("there's no field 'gian' under version 2")
+    expect on_board("load x\nread gain") == refused("can't load x: no such file or folder")
+    expect on_board("load empty") == refused("can't load empty: it's empty")
+    expect on_board("\u{1b}[2J") == refused("there's no command '\u{fffd}[2J'; try help")
+    expect run_command("v1", input: "fields") == refused("no image is loaded; use load FILE")
+    expect run_command("v1", input: [0xff]) == refused("the line isn't UTF-8")
+  })
+}
+
+test "the shell doesn't start with a bad layout or image" with scenarios {
+  with_tool(() => {
+    write_file("bad", "version 3\npage 8\n1 a u16le\n2 b u8")
+    for (arguments, message) in [
+      ("v1 bad", "bad:4: b overlaps a"),
+      ("empty", "empty: there's no 'version NUMBER' line"),
+      ("v1 v2 v1", "v1: an earlier file has version 1 too"),
+      ("x", "x: no such file or folder"),
+      ("v1 -i x", "can't load x: no such file or folder"),
+    ] {
+      expect run_command(arguments) == CommandResult { exit_code: 2, stderr: "eeprom: {message}\n" }
+    }
+
+    expect run_command("").exit_code == 2
+  })
+}
