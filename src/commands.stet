@@ -7,11 +7,18 @@ pub table Verb | operands: Str | purpose: Str {
   load         | "FILE"        | "load an image"
   fields       | ""            | "list every field, with its place and its value"
   read         | "FIELD"       | "show a field's value"
+  write        | "FIELD VALUE" | "set a field"
   help         | ""            | "show this list"
   quit         | ""            | "leave the shell"
 }
 
-pub type Command = load(file_name: Text) | fields | read(field: Text) | help | quit
+pub type Command =
+  | load(file_name: Text)
+  | fields
+  | read(field: Text)
+  | write(field: Text, value: Text)
+  | help
+  | quit
 
 fn Verb.usage(self) -> Text { "{@name} {@operands}".trim() }
 
@@ -30,10 +37,12 @@ fn split_word(text: Str) -> (Str, Str) {
 // A file's name or a value is the rest of the line, so it needs no quotes for its spaces.
 fn parse_operands(verb: Verb, rest: Str) -> Command? {
   count = rest.words().count()
+  (first, others) = split_word(rest)
   match verb {
     :load => if count >= 1 { :load(rest) } else { none }
     :fields => if count == 0 { :fields } else { none }
     :read => if count == 1 { :read(rest) } else { none }
+    :write => if count >= 2 { :write(first, others) } else { none }
     :help => if count == 0 { :help } else { none }
     :quit => if count == 0 { :quit } else { none }
   }

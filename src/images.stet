@@ -1,6 +1,7 @@
 // An EEPROM image in memory, and its file.
 import io
 import system
+import ./pages { Write }
 
 pub type Memory = List<u8> where it.size >= 1
 
@@ -18,3 +19,10 @@ pub fn Image.load(file_name: Str) -> Image {
 }
 
 pub fn Image.version(self) -> u8 { @memory[0] }
+
+// This is the only way to change an image's bytes.
+pub fn Image.apply(edit self, write: Write) {
+  require write.fits(@memory.size)
+
+  write.apply(edit @memory)
+}

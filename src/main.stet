@@ -40,7 +40,7 @@ fn read_catalog(files: [cli.File]) -> Catalog {
 
 fn start(options: Options) -> Shell {
   var shell = Shell.new(read_catalog(options.layouts))
-  if options.image is some(file) { _ = shell.run(:load(file.text())) }
+  if options.image is some(file) { shell.load(file.text()) }
   shell
 }
 

@@ -96,3 +96,82 @@ test "the shell doesn't start with a bad layout or image" with scenarios {
     expect run_command("").exit_code == 2
   })
 }
+
+test "a write that stays in its page reads back, and asks nothing" with scenarios {
+  with_tool(() => {
+    result = on_board("write gain 0.1\nread gain\nwrite debug on\nread heater\nwrite trim -3")
+    expect result.stderr == ""
+    expect result.stdout.lines() == [
+      "0.1 rounds to 0.0999755859375 (0x2e66) in half precision",
+      "wrote 2 bytes at 0x0010",
+      "  gain: 1.5 (0x3e00) -> 0.0999755859375 (0x2e66)",
+      "gain = 0.0999755859375 (0x2e66)",
+      "wrote 1 byte at 0x000c",
+      "  debug: off -> on",
+      "heater = on",
+      "wrote 1 byte at 0x000d",
+      "  no field changes",
+    ]
+  })
+}
+
+test "a value that doesn't fit is refused" with scenarios {
+  with_tool(() => {
+    expect on_board("write trim 128") == refused("trim takes a whole number from -128 to 127")
+    expect on_board("write debug yes") == refused("debug takes on or off")
+    expect on_board("write mac 00")
+      == refused("mac takes exactly 6 bytes in hex, two digits for each")
+    expect on_board("write gain 1e5").stderr.contains("gain takes a decimal from -65504 to 65504")
+    expect on_board("write serial SN-000000001").stderr.contains("serial takes at most 11 bytes")
+  })
+}
+
+const cycles_warning = """
+  warning: writing 4 bytes at 0x001e runs past the end of page 0x0010-0x001f.
+  The last 2 bytes will wrap to 0x0010-0x0011:
+    gain: 1.5 (0x3e00) -> 2 (0x4000)
+    cycles: 87 (0x57) -> 5
+  Write anyway? [y/N]
+
+  """
+
+test "a write that wraps is only made after a warning and a yes" with scenarios {
+  with_tool(() => {
+    write = "write cycles 0x40000005\n"
+    accepted = on_board("{write}Yes\nread gain\nread cycles")
+    expect accepted.stderr == cycles_warning
+    expect accepted.stdout.starts_with("wrote 4 bytes at 0x001e, wrapping\n")
+    expect accepted.stdout.ends_with("gain = 2 (0x4000)\ncycles = 5\n")
+
+    for answer in ["n", ""] {
+      expect on_board("{write}{answer}\nread gain") == CommandResult {
+        stdout: "nothing was written\ngain = 1.5 (0x3e00)\n",
+        stderr: cycles_warning,
+      }
+    }
+
+    for (rest, message) in [
+      ("read gain", "expected y or n, but got 'read gain'"),
+      ("", "the input ended before an answer"),
+    ] {
+      expect on_board("{write}{rest}")
+        == CommandResult { exit_code: 1, stderr: "{cycles_warning}error: {message}\n" }
+    }
+  })
+}
+
+test "the layout follows the version when that's written" with scenarios {
+  with_tool(() => {
+    result = on_board("write version 9\nread version\nwrite version 1\nread serial")
+    expect result.stdout.lines() == [
+      "wrote 1 byte at 0x0000",
+      "  version: 2 -> 9",
+      "the version changed: no layout was given for version 9, so the only field is version",
+      "version = 9",
+      "wrote 1 byte at 0x0000",
+      "  version: 9 -> 1",
+      "the version changed: layout version 1, with 16-byte pages",
+      "serial = \"SN-00421\"",
+    ]
+  })
+}

@@ -21,10 +21,14 @@ pub fn Write.page_start(self) -> Int { @address - @address % @page_size }
 // The address just after the page.
 pub fn Write.page_end(self) -> Int { @page_start() + @page_size }
 
+pub fn span_wraps(address: Size, size: Size, page_size: PageSize) -> Bool {
+  address % page_size + size > page_size
+}
+
 pub fn Write.wraps(self) -> Bool {
   claim result == crosses_boundary(self)
 
-  @address + @bytes.size > @page_end()
+  span_wraps(@address, @bytes.size, @page_size)
 }
 
 // Whether every byte lands in a memory of this size, whose last page may be incomplete.

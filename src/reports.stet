@@ -1,9 +1,10 @@
 // The text that the shell prints.
 import unicode
-import ./access
+import ./access { Change }
 import ./layout_file
 import ./layouts { Field, Layout }
 import ./notation { show_address }
+import ./pages { Write }
 
 pub fn byte_count(count: Int) -> Text { count.with_noun("byte", "bytes") }
 
@@ -17,7 +18,7 @@ pub fn layout_status(layout: Layout, memory_size: Size) -> Text {
 
 fn field_row(field: Field, layout: Layout, memory: [u8]) -> List<Text> {
   value = access.read_field(memory, field).map(found => notation.show(found))
-  wraps = field.address / layout.page_size != (field.end() - 1) / layout.page_size
+  wraps = pages.span_wraps(field.address, field.kind.size(), layout.page_size)
   [
     show_address(field.address),
     field.name,
@@ -29,4 +30,39 @@ fn field_row(field: Field, layout: Layout, memory: [u8]) -> List<Text> {
 pub fn field_table(layout: Layout, memory: [u8]) -> Text {
   rows = layout.fields.map(field => field_row(field, layout, memory))
   unicode.format_table(rows, []).trim_suffix("\n")
+}
+
+fn show_span(start: Int, end: Int) -> Text {
+  if end - start == 1 {
+    show_address(start)
+  } else {
+    "{show_address(start)}-{show_address(end - 1)}"
+  }
+}
+
+fn change_lines(changes: [Change]) -> Text {
+  if changes.is_empty() { return "  no field changes" }
+  changes
+    .map(
+      change => "  {change.name}: {notation.show(change.before)} -> {notation.show(change.after)}"
+    )
+    .join("\n")
+}
+
+pub fn wrap_warning(write: Write, changes: [Change]) -> Text {
+  (start, end) = (write.page_start(), write.page_end())
+  excess = write.address + write.bytes.size - end
+  landing = show_span(start, start + min(excess, write.page_size))
+  own = if write.bytes.size > write.page_size { ", overwriting some of this write" } else { "" }
+  """
+    warning: writing {byte_count(write.bytes.size)} at {show_address(write.address)} runs past the end of page {show_span(start, end)}.
+    The last {byte_count(excess)} will wrap to {landing}{own}:
+    {change_lines(changes)}
+    """
+}
+
+pub fn write_done(write: Write, changes: [Change]) -> Text {
+  wrapped = if write.wraps() { ", wrapping" } else { "" }
+  "wrote {byte_count(write.bytes.size)} at {show_address(write.address)}{wrapped}\n"
+    + change_lines(changes)
 }

@@ -7,6 +7,7 @@ import ./dialog
 import ./images { Image }
 import ./layouts { Field, Layout }
 import ./notation
+import ./pages { Write }
 import ./reports
 
 pub type Shell { catalog: Catalog, image: Image? = none }
@@ -45,7 +46,7 @@ fn Shell.field(self, name: Str) -> Field {
   field
 }
 
-fn Shell.load(edit self, file_name: Str) {
+pub fn Shell.load(edit self, file_name: Str) {
   image = Image.load(file_name) catch e {
     fail match e {
       io.Error(cause) => Refusal { message: "can't load {cause.unquoted()}" }
@@ -63,11 +64,46 @@ fn Shell.show_field(self, name: Str) {
   Console.print("{name} = {notation.show(value)}")
 }
 
+// Carries out a write, unless it wraps and the user says no.
+fn Shell.submit(edit self, write: Write) {
+  claim before Image.apply(_, applied) {
+    applied == write and (not pages.crosses_boundary(write) or last dialog.confirm returned true)
+  }
+
+  changes = access.changes(@loaded().memory, @layout(), write)
+  if write.wraps() and not dialog.confirm(reports.wrap_warning(write, changes), "Write anyway?") {
+    Console.print("nothing was written")
+    return
+  }
+
+  edit image = @image else panic("a write is made for the loaded image")
+  old_version = image.version()
+  image.apply(write)
+  Console.print(reports.write_done(write, changes))
+  if image.version() != old_version { Console.print("the version changed: {@layout_status()}") }
+}
+
+fn Shell.write_field(edit self, name: Str, text: Str) {
+  field = @field(name)
+  parsed = notation.parse(field.kind, text)
+    else fail Refusal { message: "{name} takes {notation.expectation(field.kind)}" }
+
+  if parsed.was_rounded {
+    Console.print("{text} rounds to {notation.show(parsed.value)} in half precision")
+  }
+
+  @submit(access.field_write(@loaded().memory, field, parsed.value, @layout().page_size))
+}
+
 pub fn Shell.run(edit self, command: Command) -> Next {
+  // No command has a way around the warning.
+  claim never uses Image.apply except [Shell.submit]
+
   match command {
     :load(file_name) => @load(file_name)
     :fields => Console.print(reports.field_table(@layout(), @loaded().memory))
     :read(name) => @show_field(name)
+    :write(name, text) => @write_field(name, text)
     :help => Console.print(commands.help())
     :quit => return :leave
   }
