@@ -1,22 +1,29 @@
 // The shell's command language.
+import ./notation
 
 // Why a command wasn't carried out, in words for the user.
 pub data Refusal { message: Text }
 
-pub table Verb | operands: Str | purpose: Str {
-  load         | "FILE"        | "load an image"
-  fields       | ""            | "list every field, with its place and its value"
-  read         | "FIELD"       | "show a field's value"
-  write        | "FIELD VALUE" | "set a field"
-  help         | ""            | "show this list"
-  quit         | ""            | "leave the shell"
+pub table Verb | operands: Str     | purpose: Str {
+  load         | "FILE"            | "load an image"
+  fields       | ""                | "list every field, with its place and its value"
+  read         | "FIELD"           | "show a field's value"
+  write        | "FIELD VALUE"     | "set a field"
+  dump         | "[ADDRESS COUNT]" | "show bytes in hex, or the whole image"
+  poke         | "ADDRESS BYTES"   | "write hex bytes at an address"
+  help         | ""                | "show this list"
+  quit         | ""                | "leave the shell"
 }
+
+pub data Span { address: Size, count: Size }
 
 pub type Command =
   | load(file_name: Text)
   | fields
   | read(field: Text)
   | write(field: Text, value: Text)
+  | dump(Span?)
+  | poke(address: Size, bytes: List<u8>)
   | help
   | quit
 
@@ -43,6 +50,17 @@ fn parse_operands(verb: Verb, rest: Str) -> Command? {
     :fields => if count == 0 { :fields } else { none }
     :read => if count == 1 { :read(rest) } else { none }
     :write => if count >= 2 { :write(first, others) } else { none }
+    :dump if count == 0 => :dump(none)
+    :dump => {
+      span = Span {
+        address: try notation.parse_size(first),
+        count: try notation.parse_size(others),
+      }
+
+      if span.count >= 1 { :dump(span) } else { none }
+    }
+    :poke if count < 2 => none
+    :poke => :poke(try notation.parse_size(first), try notation.parse_bytes(others))
     :help => if count == 0 { :help } else { none }
     :quit => if count == 0 { :quit } else { none }
   }

@@ -4,6 +4,8 @@ test parse {
   " read\tgain "        => :read("gain")
   "load  board #7.bin"  => :load("board #7.bin")
   "write serial  A #7 " => :write("serial", "A #7")
+  "dump 0x10 4"         => :dump(Span { address: 16, count: 4 })
+  "poke 3 0a0b ff"      => :poke(3, [10, 11, 255])
   "quit"                => :quit
 }
 
@@ -13,6 +15,10 @@ test "a mistyped command says what's wrong" {
     ("read", "usage: read FIELD"),
     ("read a b", "usage: read FIELD"),
     ("write gain", "usage: write FIELD VALUE"),
+    ("dump 4", "usage: dump [ADDRESS COUNT]"),
+    ("dump 4 0", "usage: dump [ADDRESS COUNT]"),
+    ("poke 4", "usage: poke ADDRESS BYTES"),
+    ("poke 4 abc", "usage: poke ADDRESS BYTES"),
     ("load", "usage: load FILE"),
     ("quit now", "usage: quit"),
     ("load a\nquit", "give one command at a time"),

@@ -175,3 +175,41 @@ test "the layout follows the version when that's written" with scenarios {
     ]
   })
 }
+
+test "dump shows the image, or a part of it" with scenarios {
+  with_tool(() => {
+    expect on_board("dump").stdout.lines().size == 4
+    expect on_board("dump 1 18").stdout.lines() == [
+      "0x0001  53 4e 2d 30 30 34 32 31 37 00 00 01 fd ff ff 00  |SN-004217.......|",
+      "0x0011  3e 00                                            |>.|",
+    ]
+    expect on_board("dump 63 2")
+      == refused("the span runs past the end of the image, which has 64 bytes")
+  })
+}
+
+test "two pokes set a field that lies across pages" with scenarios {
+  with_tool(() => {
+    result = on_board("poke 0x1e 0500\npoke 0x20 00 40\nread cycles\nread gain")
+    expect result.stderr == ""
+    expect result.stdout.ends_with("cycles = 1073741829 (0x40000005)\ngain = 1.5 (0x3e00)\n")
+  })
+}
+
+test "a poke of more than a page overwrites itself" with scenarios {
+  with_tool(() => {
+    result = on_board("poke 0x3f 000102030405060708090a0b0c0d0e0f1011\ny\ndump 0x30 16")
+    expect result.stderr.contains("17 bytes will wrap to 0x0030-0x003f, overwriting some of this")
+    expect result.stdout.contains("0x0030  11 02 03 04 05 06 07 08 09 0a 0b 0c 0d 0e 0f 10 ")
+  })
+}
+
+test "a poke needs the bytes to be there, and the page size" with scenarios {
+  with_tool(() => {
+    expect on_board("poke 64 00")
+      == refused("the write runs past the end of the image, which has 64 bytes")
+    expect on_board("load short\npoke 18 0000").stderr.contains("runs past the end of the image")
+    expect on_board("load blank\npoke 0 00").stderr
+      == "error: the page size is unknown without a layout for version 255\n"
+  })
+}

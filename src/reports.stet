@@ -32,6 +32,20 @@ pub fn field_table(layout: Layout, memory: [u8]) -> Text {
   unicode.format_table(rows, []).trim_suffix("\n")
 }
 
+const bytes_per_row = 16
+
+// `address` is where the bytes start.
+pub fn hex_dump(address: Size, bytes: [u8]) -> Text {
+  var rows = List<Text>()
+  for i, row in bytes.chunks(bytes_per_row) {
+    hex = notation.show_bytes(row).pad_end(3 * bytes_per_row - 1)
+    ascii = row.map(byte => if notation.is_printable(byte) { byte } else { '.' }).utf8_lossy()
+    rows.push("{show_address(address + i * bytes_per_row)}  {hex}  |{ascii}|")
+  }
+
+  rows.join("\n")
+}
+
 fn show_span(start: Int, end: Int) -> Text {
   if end - start == 1 {
     show_address(start)

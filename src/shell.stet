@@ -2,7 +2,7 @@
 import io
 import ./access
 import ./catalog { Catalog }
-import ./commands { Command, Refusal }
+import ./commands { Command, Refusal, Span }
 import ./dialog
 import ./images { Image }
 import ./layouts { Field, Layout }
@@ -32,17 +32,18 @@ fn Shell.layout_status(self) -> Text {
   reports.layout_status(@layout(), image.memory.size)
 }
 
+fn past_the_end(subject: Str, image: Image) -> Refusal {
+  size = reports.byte_count(image.memory.size)
+  Refusal { message: "{subject} runs past the end of the image, which has {size}" }
+}
+
 // Finds a field that the image has all of.
 fn Shell.field(self, name: Str) -> Field {
   image = @loaded()
   field = @layout().fields.first_where(each => each.name == name)
     else fail Refusal { message: "there's no field '{name}' under version {image.version()}" }
 
-  if field.end() > image.memory.size {
-    size = reports.byte_count(image.memory.size)
-    fail Refusal { message: "{name} runs past the end of the image, which has {size}" }
-  }
-
+  if field.end() > image.memory.size { fail past_the_end(name, image) }
   field
 }
 
@@ -62,6 +63,14 @@ pub fn Shell.load(edit self, file_name: Str) {
 fn Shell.show_field(self, name: Str) {
   value = access.read_field(@loaded().memory, @field(name)) else panic("the image has the field")
   Console.print("{name} = {notation.show(value)}")
+}
+
+fn Shell.dump(self, span: Span?) {
+  image = @loaded()
+  address = span?.address else 0
+  count = span?.count else image.memory.size
+  bytes = image.memory.slice(address, address + count) else fail past_the_end("the span", image)
+  Console.print(reports.hex_dump(address, bytes))
 }
 
 // Carries out a write, unless it wraps and the user says no.
@@ -95,6 +104,19 @@ fn Shell.write_field(edit self, name: Str, text: Str) {
   @submit(access.field_write(@loaded().memory, field, parsed.value, @layout().page_size))
 }
 
+fn Shell.poke(edit self, address: Size, bytes: [u8]) {
+  image = @loaded()
+  if not @catalog.has(image.version()) {
+    fail Refusal {
+      message: "the page size is unknown without a layout for version {image.version()}",
+    }
+  }
+
+  write = Write { address, bytes, page_size: @layout().page_size }
+  if not write.fits(image.memory.size) { fail past_the_end("the write", image) }
+  @submit(write)
+}
+
 pub fn Shell.run(edit self, command: Command) -> Next {
   // No command has a way around the warning.
   claim never uses Image.apply except [Shell.submit]
@@ -104,6 +126,8 @@ pub fn Shell.run(edit self, command: Command) -> Next {
     :fields => Console.print(reports.field_table(@layout(), @loaded().memory))
     :read(name) => @show_field(name)
     :write(name, text) => @write_field(name, text)
+    :dump(span) => @dump(span)
+    :poke(address, bytes) => @poke(address, bytes)
     :help => Console.print(commands.help())
     :quit => return :leave
   }
