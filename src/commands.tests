@@ -6,6 +6,8 @@ test parse {
   "write serial  A #7 " => :write("serial", "A #7")
   "dump 0x10 4"         => :dump(Span { address: 16, count: 4 })
   "poke 3 0a0b ff"      => :poke(3, [10, 11, 255])
+  "save"                => :save(none)
+  "save new board"      => :save("new board")
   "quit"                => :quit
 }
 

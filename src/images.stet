@@ -1,11 +1,13 @@
 // An EEPROM image in memory, and its file.
+import file_changes { Snapshot }
 import io
 import system
 import ./pages { Write }
 
 pub type Memory = List<u8> where it.size >= 1
 
-pub type Image { pub readonly file_name: Text, pub readonly memory: Memory }
+// `saved` is what the file held when it was last loaded or saved.
+pub type Image { pub readonly file_name: Text, pub readonly memory: Memory, saved: List<u8> }
 
 pub data EmptyImage { file_name: Text }
 
@@ -15,7 +17,7 @@ fn path_of(file_name: Str) -> Path { system.any_path(file_name) }
 pub fn Image.load(file_name: Str) -> Image {
   memory = io.read(path_of(file_name))
   if memory.is_empty() { fail EmptyImage { file_name } }
-  Image { file_name, memory }
+  Image { file_name, memory, saved: memory }
 }
 
 pub fn Image.version(self) -> u8 { @memory[0] }
@@ -25,4 +27,35 @@ pub fn Image.apply(edit self, write: Write) {
   require write.fits(@memory.size)
 
   write.apply(edit @memory)
+}
+
+pub fn Image.has_unsaved_changes(self) -> Bool { @memory != @saved }
+
+// A file to save to, as it was before the user was asked about it.
+pub type Destination { file_name: Text, seen: Snapshot }
+
+pub fn Destination.inspect(file_name: Str) -> Destination {
+  Destination { file_name, seen: file_changes.snapshot(path_of(file_name)) }
+}
+
+// What a save could destroy that the user may not expect it to.
+pub table Hazard | description: Str {
+  other_file     | "already exists"
+  changed_file   | "has changed since it was last loaded or saved"
+}
+
+pub fn Image.hazard(self, destination: Destination) -> Hazard? {
+  contents = try destination.seen.bytes
+  if destination.file_name != @file_name { return :other_file }
+  if contents != @saved { :changed_file } else { none }
+}
+
+// Fails if the destination has changed since it was inspected. Otherwise it's the image's file now.
+pub fn Image.save(edit self, destination: Destination) {
+  claim @memory == old @memory
+  claim if fails { @saved == old @saved and @file_name == old @file_name }
+
+  destination.seen.replace_if_unchanged(path_of(destination.file_name), @memory)
+  @file_name = destination.file_name
+  @saved = @memory
 }

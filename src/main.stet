@@ -45,7 +45,11 @@ fn start(options: Options) -> Shell {
 }
 
 fn take_command(edit shell: Shell) -> Next {
-  line = dialog.read_command() else return :leave
+  line = dialog.read_command() else {
+    shell.end_input()
+    return :leave
+  }
+
   command = commands.parse(line) else return :carry_on
   shell.run(command)
 }

@@ -1,5 +1,8 @@
 // These tests run the real main on a simulated machine.
-import server/scenarios { CommandResult, run_command, write_file }
+import server/scenarios {
+  CommandResult, check_all_or_nothing, check_concurrent, becomes_true, read_file_bytes,
+  start_command, run_command, write_file,
+}
 
 const v1_layout: [u8] = embed "../examples/v1.layout"
 const v2_layout: [u8] = embed "../examples/v2.layout"
@@ -99,7 +102,7 @@ test "the shell doesn't start with a bad layout or image" with scenarios {
 
 test "a write that stays in its page reads back, and asks nothing" with scenarios {
   with_tool(() => {
-    result = on_board("write gain 0.1\nread gain\nwrite debug on\nread heater\nwrite trim -3")
+    result = on_board("write gain 0.1\nread gain\nwrite debug on\nread heater\nwrite trim -3\nsave")
     expect result.stderr == ""
     expect result.stdout.lines() == [
       "0.1 rounds to 0.0999755859375 (0x2e66) in half precision",
@@ -111,6 +114,7 @@ test "a write that stays in its page reads back, and asks nothing" with scenario
       "heater = on",
       "wrote 1 byte at 0x000d",
       "  no field changes",
+      "saved board (64 bytes)",
     ]
   })
 }
@@ -138,11 +142,12 @@ const cycles_warning = """
 test "a write that wraps is only made after a warning and a yes" with scenarios {
   with_tool(() => {
     write = "write cycles 0x40000005\n"
-    accepted = on_board("{write}Yes\nread gain\nread cycles")
+    accepted = on_board("{write}Yes\nsave\nread gain\nread cycles")
     expect accepted.stderr == cycles_warning
     expect accepted.stdout.starts_with("wrote 4 bytes at 0x001e, wrapping\n")
     expect accepted.stdout.ends_with("gain = 2 (0x4000)\ncycles = 5\n")
 
+    write_file("board", board)
     for answer in ["n", ""] {
       expect on_board("{write}{answer}\nread gain") == CommandResult {
         stdout: "nothing was written\ngain = 1.5 (0x3e00)\n",
@@ -190,7 +195,7 @@ test "dump shows the image, or a part of it" with scenarios {
 
 test "two pokes set a field that lies across pages" with scenarios {
   with_tool(() => {
-    result = on_board("poke 0x1e 0500\npoke 0x20 00 40\nread cycles\nread gain")
+    result = on_board("poke 0x1e 0500\npoke 0x20 00 40\nsave\nread cycles\nread gain")
     expect result.stderr == ""
     expect result.stdout.ends_with("cycles = 1073741829 (0x40000005)\ngain = 1.5 (0x3e00)\n")
   })
@@ -212,4 +217,74 @@ test "a poke needs the bytes to be there, and the page size" with scenarios {
     expect on_board("load blank\npoke 0 00").stderr
       == "error: the page size is unknown without a layout for version 255\n"
   })
+}
+
+// The example board after `write trim 1`.
+fn trimmed_board() -> List<u8> { concat([board[..13], [1], board[14..]]) }
+
+test "only save changes a file, and saving elsewhere leaves the original" with scenarios {
+  with_tool(() => {
+    expect on_board("save new\nwrite trim 1\nsave").exit_code == 0
+    expect read_file_bytes("board") == board and read_file_bytes("new") == trimmed_board()
+    expect on_board("save no/folder") == refused("can't save no/folder: no such file or folder")
+    expect on_board("write trim 1\nsave").stdout.ends_with("saved board (64 bytes)\n")
+    expect read_file_bytes("board") == trimmed_board()
+  })
+}
+
+test "another file is only overwritten after a yes, even if it's a copy" with scenarios {
+  with_tool(() => {
+    write_file("backup", board)
+    declined = on_board("write trim 1\nsave backup\nn")
+    expect declined.stderr.starts_with("warning: backup already exists.\nOverwrite it? [y/N]\n")
+    expect declined.stdout.ends_with("nothing was saved\n") and read_file_bytes("backup") == board
+    expect on_board("write trim 1\nsave backup\ny").exit_code == 0
+    expect read_file_bytes("backup") == trimmed_board()
+  })
+}
+
+test "what someone else saves meanwhile isn't overwritten unseen" with scenarios {
+  with_tool(() => {
+    process = start_command("v2 -i board")
+    expect becomes_true(1s, () => process.stdout() == loaded)
+    write_file("board", "theirs")
+    process.type_text("save\n")
+    expect becomes_true(1s, () => process.stderr().contains("board has changed since"))
+    write_file("board", "theirs again")
+    process.type_text("y\n")
+    expect process.wait_for_exit(1s) == 1
+    expect read_file_bytes("board") == "theirs again".bytes
+  })
+}
+
+test "unsaved changes aren't dropped without a warning" with scenarios {
+  with_tool(() => {
+    question = "warning: board has unsaved changes.\nDiscard them? [y/N]\n"
+    kept = on_board("write trim 1\nquit\nn\nload blank\nn\nread trim\nquit\ny")
+    expect kept.exit_code == 0 and kept.stderr == question.repeat(3)
+    expect kept.stdout.ends_with("trim = 1\n")
+    expect on_board("write trim 1\nload board\ny\nread trim").stdout.ends_with("trim = -3\n")
+    expect on_board("write trim 1\nwrite trim -3\nquit").stderr == ""
+
+    ended = on_board("write trim 1")
+    expect ended.exit_code == 1
+    expect ended.stderr == "error: board has unsaved changes; end with save or quit\n"
+    expect read_file_bytes("board") == board
+  })
+}
+
+test "whatever fails, the file is the old image or the new one" with scenarios {
+  with_tool(() => check_all_or_nothing("v2 -i board", input: "write trim 1\nwrite gain 2\nsave"))
+}
+
+test "of two shells that patch one file at once, neither loses the other's patch" with scenarios {
+  with_tool(
+    () => check_concurrent(
+      "v2 -i board",
+      "v2 -i board",
+      busy: ["changed"],
+      first_input: "write trim 1\nsave",
+      second_input: "write gain 2\nsave",
+    )
+  )
 }

@@ -4,13 +4,14 @@ import ./access
 import ./catalog { Catalog }
 import ./commands { Command, Refusal, Span }
 import ./dialog
-import ./images { Image }
+import ./images { Destination, Image }
 import ./layouts { Field, Layout }
 import ./notation
 import ./pages { Write }
 import ./reports
 
-pub type Shell { catalog: Catalog, image: Image? = none }
+// `has_input_ended` is true from the end of the input until the next command.
+pub type Shell { catalog: Catalog, image: Image? = none, has_input_ended: Bool = false }
 
 pub type Next = carry_on | leave
 
@@ -117,19 +118,53 @@ fn Shell.poke(edit self, address: Size, bytes: [u8]) {
   @submit(write)
 }
 
+fn cannot_save(cause: io.Error) -> Refusal { Refusal { message: "can't save {cause.unquoted()}" } }
+
+fn Shell.save(edit self, chosen_name: Text?) {
+  own_name = @loaded().file_name
+  file_name = chosen_name else own_name
+  destination = Destination.inspect(file_name) catch e { fail cannot_save(e) }
+  if @loaded().hazard(destination) is some(hazard)
+      and not dialog.confirm("warning: {file_name} {hazard.description}.", "Overwrite it?") {
+    Console.print("nothing was saved")
+    return
+  }
+
+  edit image = @image else panic("an image is loaded")
+  image.save(destination) catch e { fail cannot_save(e) }
+  dialog.say("saved {file_name} ({reports.byte_count(image.memory.size)})")
+}
+
+fn Shell.may_discard(self) -> Bool {
+  image = @image else return true
+  not image.has_unsaved_changes()
+    or dialog.confirm("warning: {image.file_name} has unsaved changes.", "Discard them?")
+}
+
+// Refuses to drop unsaved changes, but only once in a row, since input that has ended for good
+// can't answer a question.
+pub fn Shell.end_input(edit self) {
+  is_repeat = replace(edit @has_input_ended, true)
+  if @image is some(image) and image.has_unsaved_changes() and not is_repeat {
+    fail Refusal { message: "{image.file_name} has unsaved changes; end with save or quit" }
+  }
+}
+
 pub fn Shell.run(edit self, command: Command) -> Next {
   // No command has a way around the warning.
   claim never uses Image.apply except [Shell.submit]
 
+  @has_input_ended = false
   match command {
-    :load(file_name) => @load(file_name)
+    :load(file_name) => if @may_discard() { @load(file_name) }
     :fields => Console.print(reports.field_table(@layout(), @loaded().memory))
     :read(name) => @show_field(name)
     :write(name, text) => @write_field(name, text)
     :dump(span) => @dump(span)
     :poke(address, bytes) => @poke(address, bytes)
+    :save(file_name) => @save(file_name)
     :help => Console.print(commands.help())
-    :quit => return :leave
+    :quit => if @may_discard() { return :leave }
   }
 
   :carry_on
