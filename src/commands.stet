@@ -1,4 +1,6 @@
 // The shell's command language.
+import extra/term_ui as ui
+import ./layouts { Field }
 import ./notation
 
 // Why a command wasn't carried out, in words for the user.
@@ -78,4 +80,21 @@ pub fn parse(line: Str) -> Command? {
   (word, rest) = split_word(text)
   verb = Verb.from_name(word) else fail Refusal { message: "there's no command '{word}'; try help" }
   parse_operands(verb, rest) else fail Refusal { message: "usage: {verb.usage()}" }
+}
+
+// The words that may come after these ones.
+fn next_words(earlier: [Str], fields: [Field]) -> List<Text> {
+  match earlier {
+    [] => Verb.all.map(verb => "{verb.name}")
+    ["read" | "write"] => fields.map(field => field.name)
+    ["write", name] if fields.any(field => field.name == name and field.kind is :flag(_)) => [
+      "on", "off",
+    ]
+    else => []
+  }
+}
+
+pub fn complete(before_cursor: Str, fields: [Field]) -> ui.Completions {
+  start = (before_cursor.bytes.find_last_where(byte => blanks.has(byte)) else -1) + 1
+  ui.completions(before_cursor, blanks, next_words(before_cursor[..start].words().list(), fields))
 }

@@ -27,3 +27,23 @@ test "a mistyped command says what's wrong" {
   )
   expect parse(line) fails Refusal { message: said } and said == message
 }
+
+fn completed(text: Str) -> Text {
+  fields = [
+    Field { name: "gain", address: 1, kind: :half(:big) },
+    Field { name: "gate", address: 3, kind: :flag(0) },
+    Field { name: "trim", address: 4, kind: :bytes(1) },
+  ]
+  completions = complete(text, fields)
+  "{text[..completions.start]}[{completions.candidates.join(" ")}]"
+}
+
+test completed {
+  "wr"           => "[write]"
+  " read  ga"    => " read  [gain gate]"
+  "write "       => "write [gain gate trim]"
+  "write gate o" => "write gate [off on]"
+  "write gain "  => "write gain []"
+  "read gain "   => "read gain []"
+  "load é"       => "load []"
+}

@@ -1,7 +1,11 @@
 // Talking to the user, or to a script that's piped in.
 import io
 import printf
+import screen_io { Interrupted, ScreenIo }
 import system
+import terminal { NoTerminal }
+import extra/prompt
+import extra/term_ui as ui
 import ./commands { Refusal }
 
 // Prints a line that may have a file's name or other outside text in it.
@@ -14,8 +18,35 @@ fn read_plain_line() -> Text? {
   line.into_text() else fail Refusal { message: "the line isn't UTF-8" }
 }
 
-// Returns none at the end of the input.
-pub fn read_command() -> Text? { read_plain_line() }
+pub fn is_script() -> Bool { not Terminal.is_terminal(:input) }
+
+const label = "eeprom> "
+
+// Reads commands, and remembers this session's for the arrow keys and Ctrl-R.
+pub type CommandReader { editor: prompt.Input }
+
+pub fn CommandReader.new() -> CommandReader {
+  CommandReader { editor: prompt.Input.new(label, []) }
+}
+
+// Returns none at the end of the input. Ctrl-C gives a blank line.
+pub fn CommandReader.read(edit self, complete: fn(Str) -> ui.Completions) -> Text? {
+  if is_script() { return read_plain_line() }
+
+  typed = terminal.prompt(screen => with ScreenIo = screen {
+    @editor.read(complete)
+  }) catch NoTerminal {
+    // This terminal can't draw the editor, as when TERM is dumb.
+    _ = Stderr.write(label)
+    return read_plain_line()
+  }
+
+  match typed {
+    :text(line) => line
+    :interrupted => ""
+    :eof => none
+  }
+}
 
 table parse_answer(answer: Str) -> Bool? {
   "y" or "yes"      => true
@@ -35,5 +66,12 @@ fn ask_plainly(question: Str) -> Bool {
 // Shows the warning, and returns true only if the user then says yes.
 pub fn confirm(warning: Str, question: Str) -> Bool {
   for line in warning.lines() { complain(line) }
-  ask_plainly(question)
+  if is_script() { return ask_plainly(question) }
+
+  terminal.prompt(screen => with ScreenIo = screen {
+    // Ctrl-C and Ctrl-D mean no. A signal still ends the shell, since `terminal.prompt` then fails.
+    prompt.confirm(question, false) catch Interrupted { false }
+  }) catch NoTerminal {
+    ask_plainly(question)
+  }
 }

@@ -5,7 +5,7 @@ import cli
 import io
 import ./catalog { Catalog }
 import ./commands { Refusal }
-import ./dialog
+import ./dialog { CommandReader }
 import ./layout_file
 import ./shell { Next, Shell }
 
@@ -44,8 +44,8 @@ fn start(options: Options) -> Shell {
   shell
 }
 
-fn take_command(edit shell: Shell) -> Next {
-  line = dialog.read_command() else {
+fn take_command(edit shell: Shell, edit reader: CommandReader) -> Next {
+  line = reader.read(text => shell.complete(text)) else {
     shell.end_input()
     return :leave
   }
@@ -61,12 +61,13 @@ fn main() -> u8 {
     return 2
   }
 
+  var reader = CommandReader.new()
   loop {
-    next = take_command(edit shell) catch Refusal(refusal) {
+    next = take_command(edit shell, edit reader) catch Refusal(refusal) {
       dialog.complain("error: {refusal.message}")
 
       // The rest of a script counts on this command, and could go on to save a half-done patch.
-      if not Terminal.is_terminal(:input) { return 1 }
+      if dialog.is_script() { return 1 }
       continue
     }
 

@@ -1,6 +1,7 @@
 // These tests run the real main on a simulated machine.
+import extra/tui
 import server/scenarios {
-  CommandResult, check_all_or_nothing, check_concurrent, becomes_true, read_file_bytes,
+  HostProcess, CommandResult, check_all_or_nothing, check_concurrent, becomes_true, read_file_bytes,
   start_command, run_command, write_file,
 }
 
@@ -287,4 +288,61 @@ test "of two shells that patch one file at once, neither loses the other's patch
       second_input: "write gain 2\nsave",
     )
   )
+}
+
+// What the terminal shows, without the blanks at the ends of its lines.
+fn screen(process: HostProcess) -> Text {
+  var pane = tui.Pane.new(80, 24, 0)
+  _ = pane.push(process.terminal_output().bytes)
+  pane.frame(0).text().lines().map(line => line.trim_end()).join("\n").trim_end()
+}
+
+// Types the keys, and waits until the screen ends with the text.
+fn press(process: HostProcess, keys: Str, expected: Str) {
+  process.type_text(keys)
+  _ = becomes_true(1s, () => screen(process).ends_with(expected))
+  expect screen(process).last_bytes(expected.size) == expected
+}
+
+test "at a terminal, names complete, and an error doesn't end the shell" with scenarios {
+  with_tool(() => {
+    process = start_command("v1 v2", has_terminal: true)
+    press(process, "read \t\r", "error: usage: read FIELD\neeprom>")
+    press(process, "lo\t", "eeprom> load")
+    press(process, " board\r", "16-byte pages\neeprom>")
+    press(process, "read ga\t\r", "gain = 1.5 (0x3e00)\neeprom>")
+    press(process, "oops\u{3}", "\neeprom>")
+    press(process, "\u{1b}[A", "eeprom> read gain")
+    process.type_text("\rquit\r")
+    expect process.wait_for_exit(1s) == 0
+  })
+}
+
+test "at a terminal, only a yes lets a write wrap" with scenarios {
+  with_tool(() => {
+    process = start_command("v2 -i board", has_terminal: true)
+    for keys in ["n\r", "\r", "\u{3}", "\u{4}"] {
+      press(process, "write cycles 0x40000005\r", cycles_warning.trim_end())
+      press(process, keys, "nothing was written\neeprom>")
+    }
+
+    press(process, "read gain\r", "gain = 1.5 (0x3e00)\neeprom>")
+    press(process, "write cycles 0x40000005\r", "[y/N]")
+    press(process, "y\rread gain\r", "gain = 2 (0x4000)\neeprom>")
+
+    press(process, "\u{4}", "end with save or quit\neeprom>")
+    process.type_text("\u{4}")
+    expect process.wait_for_exit(1s) == 0
+    expect read_file_bytes("board") == board
+  })
+}
+
+test "a dumb terminal gets plain prompts" with scenarios {
+  with_tool(() => {
+    process = start_command("TERM=dumb v2 -i board", has_terminal: true)
+    process.type_text("oops\rwrite cycles 0x40000005\ry\rsave\rquit\r")
+    expect process.wait_for_exit(1s) == 0
+    expect process.terminal_output().contains("eeprom> warning: writing 4 bytes")
+    expect process.terminal_output().contains("saved board")
+  })
 }

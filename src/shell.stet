@@ -1,5 +1,6 @@
 // Carries out the shell's commands.
 import io
+import extra/term_ui as ui
 import ./access
 import ./catalog { Catalog }
 import ./commands { Command, Refusal, Span }
@@ -23,6 +24,11 @@ fn Shell.loaded(self) -> read Image {
 
 // This follows the image's first byte, as the firmware does, even when a write changes it.
 fn Shell.layout(self) -> read Layout { @catalog.layout(@loaded().version()) }
+
+pub fn Shell.complete(self, before_cursor: Str) -> ui.Completions {
+  image = @image else return commands.complete(before_cursor, [])
+  commands.complete(before_cursor, @catalog.layout(image.version()).fields)
+}
 
 fn Shell.layout_status(self) -> Text {
   image = @loaded()
