@@ -1,4 +1,5 @@
 // These tests run the real main on a simulated machine.
+import codec
 import extra/tui
 import server/scenarios {
   HostProcess, CommandResult, check_all_or_nothing, check_concurrent, becomes_true, read_file_bytes,
@@ -344,5 +345,61 @@ test "a dumb terminal gets plain prompts" with scenarios {
     expect process.wait_for_exit(1s) == 0
     expect process.terminal_output().contains("eeprom> warning: writing 4 bytes")
     expect process.terminal_output().contains("saved board")
+  })
+}
+
+type SmallPage = Int where 1 <= it <= 8
+type Slot = Int where 0 <= it <= 4
+type PokeAddress = Int where 1 <= it <= 15
+type PokeBytes = List<u8> where 1 <= it.size <= 12
+type Edit = field(Slot, [u8; 3]) | poke(PokeAddress, PokeBytes)
+type Edits = List<(Edit, Bool)> where it.size <= 12
+
+// The layout has five 3-byte fields after the version. Each edit comes with its answer, in case it
+// wraps. A wrap may reach the version, so every version has that layout.
+test "a session matches a model of the specification" (page: SmallPage, edits: Edits)
+    with scenarios {
+  var memory = List.filled(24, u8(0)), versions = Set.of([u8(0)])
+  var script = "", reads = List<Text>(), question_count = 0
+  for (change, says_yes) in edits {
+    (address, bytes) = match change {
+      :field(slot, value) => (1 + 3 * slot, copy value[..])
+      :poke(at, given) => (Int(at), copy given[..])
+    }
+
+    target = if change is :field(slot, _) { "write f{slot}" } else { "poke {address}" }
+    script.add("{target} {codec.hex(bytes)}\n")
+    crosses = address / page != (address + bytes.size - 1) / page
+    if crosses {
+      script.add(if says_yes { "y\n" } else { "n\n" })
+      question_count += 1
+    }
+
+    if says_yes or not crosses {
+      for i, byte in bytes { memory[address / page * page + (address + i) % page] = byte }
+      versions.add(memory[0])
+    }
+
+    for slot in 0..5 {
+      script.add("read f{slot}\n")
+      reads.push("f{slot} = {memory[1 + 3 * slot..][..3].map(byte => byte.hex(2)).join(" ")}")
+    }
+  }
+
+  with_tool(() => {
+    fields = List.filled_by(5, slot => "{1 + 3 * slot} f{slot} bytes 3").join("\n")
+    for version in versions {
+      write_file("l{version}", "version {version}\npage {page}\n{fields}")
+    }
+
+    write_file("image", List.filled(24, u8(0)))
+
+    layouts = versions.map(version => "l{version}").join(" ")
+    result = run_command("{layouts} -i image", input: "{script}save")
+    expect result.exit_code == 0
+    expect result.stdout.lines().filter(line => line.starts_with("f")).join("\n")
+      == reads.join("\n")
+    expect result.stderr.count("warning: ") == question_count
+    expect read_file_bytes("image") == memory
   })
 }

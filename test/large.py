@@ -1,0 +1,48 @@
+#!/usr/bin/env python3
+"""Runs each command of the built program, $PROGRAM, on a 4 Mbit image that's full of fields."""
+import os
+import random
+import struct
+import subprocess
+from pathlib import Path
+
+SIZE = 512 * 1024
+PAGE = 256
+
+rng = random.Random(1)
+memory = bytearray(b"\x01" + rng.randbytes(SIZE - 1))
+Path("image").write_bytes(memory)
+
+# The halves are at odd addresses, so one lies across each page boundary.
+addresses = list(range(1, SIZE - 1, 2))
+rng.shuffle(addresses)
+fields = "".join(f"{address} h{address} f16le\n" for address in addresses)
+Path("layout").write_text(f"version 1\npage {PAGE}\n{fields}")
+
+script = ["fields", "dump"]
+
+
+def write(command, address, data):
+    script.append(command)
+    if address // PAGE != (address + len(data) - 1) // PAGE:
+        script.append("y")
+    for i, byte in enumerate(data):
+        memory[address // PAGE * PAGE + (address + i) % PAGE] = byte
+
+
+for address in addresses[:500] + [2 * PAGE - 1]:
+    value = rng.uniform(-1, 1) * 10 ** rng.randint(-8, 4)
+    write(f"write h{address} {value!r}", address, struct.pack("<e", value))
+
+everything = rng.randbytes(SIZE)
+write(f"poke 1000 {everything.hex()}", 1000, everything)
+script += ["save", "load image", "read h999"]
+
+result = subprocess.run(
+    [os.environ["PROGRAM"], "layout", "--image", "image"],
+    input="\n".join(script), capture_output=True, text=True, timeout=120,
+)
+assert result.returncode == 0, result.stderr[-500:]
+assert Path("image").read_bytes() == memory
+assert result.stdout.count(" f16le ") == len(addresses)
+assert result.stdout.endswith(f"(0x{memory[1000]:02x}{memory[999]:02x})\n")

@@ -1,0 +1,55 @@
+#!/usr/bin/env python3
+"""Drives the built program, $PROGRAM, through a real terminal."""
+import os
+import pty
+import select
+import signal
+import time
+from pathlib import Path
+
+Path("layout").write_text("version 1\npage 4\n1 first u8\n3 across u16be\n")
+ORIGINAL = bytes([1, 0, 0, 0, 0, 0, 0, 0])
+
+
+class Session:
+    def __init__(self):
+        Path("image").write_bytes(ORIGINAL)
+        self.pid, self.terminal = pty.fork()
+        if self.pid == 0:
+            os.execve(os.environ["PROGRAM"], ["eeprom", "layout", "-i", "image"], {"TERM": "xterm"})
+        self.press("", "eeprom> ")
+
+    def press(self, keys, *expected):
+        """Types the keys, and waits for each of the texts in turn."""
+        os.write(self.terminal, keys.encode())
+        seen = b""
+        deadline = time.monotonic() + 30
+        for text in expected:
+            while text.encode() not in seen:
+                assert time.monotonic() < deadline, f"expected {text!r}, but got {seen!r}"
+                if select.select([self.terminal], [], [], 1)[0]:
+                    seen += os.read(self.terminal, 4096)
+            seen = seen.partition(text.encode())[2]
+
+    def exit_code(self):
+        return os.waitstatus_to_exitcode(os.waitpid(self.pid, 0)[1])
+
+
+signal.alarm(120)
+
+# Names complete, and a write wraps after a yes.
+session = Session()
+session.press("write acr\t 0xab01\r", "will wrap to 0x0000", "Write anyway?")
+session.press("y\r", "wrapping", "eeprom> ")
+session.press("save\r", "saved image", "eeprom> ")
+session.press("quit\r")
+assert session.exit_code() == 0
+assert Path("image").read_bytes() == bytes([1, 0, 0, 0xAB, 0, 0, 0, 0])
+
+# A terminal that closes during a question ends the shell, which saves nothing.
+session = Session()
+session.press("write first 5\r", "first: 0 -> 5", "eeprom> ")
+session.press("write across 1\r", "Write anyway?")
+os.close(session.terminal)
+assert session.exit_code() == -signal.SIGHUP
+assert Path("image").read_bytes() == ORIGINAL
