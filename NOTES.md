@@ -10,6 +10,22 @@
 1. A write puts each byte where the device would: byte i goes to the page's start plus (a + i) modulo the page size. No other byte changes.
 2. No write that crosses a page boundary happens until I've been warned and have said yes.
 3. Fields in one layout version never overlap.
-4. Right after a write that didn't wrap, the field reads as the value written, and every other field reads as it did.
+4. Right after a write that didn't wrap, the field reads as the value written, and every other field of that layout reads as it did.
 5. A value that doesn't fit its field is refused, and never cut down to fit. A calibration value is shown exactly, and rounded only once.
-6. A save leaves the old file or the whole new image. Neither my unsaved changes nor a file that I didn't load is thrown away without a warning.
+6. A save leaves the old file or the whole new image. No command throws away my unsaved changes, or overwrites a file that I didn't load, without a warning.
+
+## Other rules
+- The layout follows the image's first byte at all times. A write that changes it, even by wrapping, switches the layout and says so. No field is moved or converted.
+- An image whose version has no layout still loads. Its only field is `version`, and `poke` is refused, since the page size is unknown.
+- An image that's too short for its layout still loads, and the fields that it cuts off can't be read or written. An empty file is refused. An image never changes size.
+- A layout file with a mistake, or two files for one version, stop the shell from starting.
+- A name has ASCII letters, digits, `_`, `.` and `-`, and its case matters.
+- Flags may share a byte with other flags, but not with any other field. Writing one keeps the byte's other bits.
+- A number with a leading zero is decimal. Hex is a number and not a bit pattern, so an `i8` refuses `0xff`.
+- A decimal rounds to the nearest half, and a tie to the even one. One that would round to infinity is refused. An infinity or a NaN is written by its bits.
+- A text's length counts bytes, and it may fill its field with no zero after it. It's shown without its trailing zeros, and with `\xNN` for a byte that isn't printable ASCII.
+- A file name or a value is the rest of the line, including any `#`, and `~` isn't expanded. Only a line that starts with `#` is a comment. A paste of several lines is refused.
+- Enter alone, Ctrl-C and Ctrl-D answer a question with no. In a script, an answer that isn't y, yes, n, no or blank is an error, but a no isn't.
+- `save FILE` makes that the image's file from then on. Saving asks first if the file exists under another name than the image's, or has changed since it was loaded or saved.
+- With unsaved changes, `load` and `quit` ask first. The end of a script is then an error, and Ctrl-D warns once and leaves if it's pressed again before another command. A signal, or closing the terminal, ends the shell without saving.
+- Warnings, questions and errors go to standard error. History isn't kept between sessions.

@@ -1,3 +1,76 @@
 # eeprom
 
-A shell that reads and writes the fields of an EEPROM image, and wraps at page boundaries as the device does.
+A shell that reads and writes the fields of an EEPROM image by name. The image's first byte is its layout version, and your layout files say where the fields live under each version. A write that runs past the end of a page wraps to that page's start, as it does on the device, so the shell shows what it would change and asks first.
+
+    stet release -o out/eeprom
+    out/eeprom examples/*.layout --image examples/board.bin
+
+```
+loaded examples/board.bin (64 bytes): layout version 2, with 16-byte pages
+eeprom> read gain
+gain = 1.5 (0x3e00)
+eeprom> write offset 0.1
+0.1 rounds to 0.0999755859375 (0x2e66) in half precision
+wrote 2 bytes at 0x0012
+  offset: -0.25 (0xb400) -> 0.0999755859375 (0x2e66)
+eeprom> write cycles 88
+warning: writing 4 bytes at 0x001e runs past the end of page 0x0010-0x001f.
+The last 2 bytes will wrap to 0x0010-0x0011:
+  gain: 1.5 (0x3e00) -> 0 (0x0000)
+  cycles: 87 (0x57) -> 88 (0x58)
+Write anyway? [y/N] n
+nothing was written
+eeprom> save patched.bin
+saved patched.bin (64 bytes)
+eeprom> quit
+```
+
+## Commands
+Tab completes commands and field names, and the arrow keys bring back earlier lines.
+
+| Command | What it does |
+|-|-|
+| `load FILE` | Loads a raw binary image. |
+| `fields` | Lists every field, and marks those whose writes wrap. |
+| `read FIELD` | Shows a field's value. |
+| `write FIELD VALUE` | Sets a field, in one device write. |
+| `dump [ADDRESS COUNT]` | Shows bytes in hex, or the whole image. |
+| `poke ADDRESS BYTES` | Writes hex bytes, in one device write. Two pokes can set a field that lies across pages. |
+| `save [FILE]` | Saves the image. Until then, no file changes. |
+| `help`, `quit` | |
+
+You can pipe in a script, where the line after a question is its answer. A script stops at its first error.
+
+    printf 'write cycles 88\ny\nsave wrapped.bin\n' | out/eeprom examples/*.layout -i examples/board.bin
+
+The exit code is 1 after such an error, and 2 if the arguments, a layout or the `--image` can't be used.
+
+## Layout files
+There's one file for each version. It gives the version, the page size, and a line of `ADDRESS NAME TYPE` for each field, in any order. Byte 0 is always the field `version`.
+
+    version 2
+    page 16
+
+    0x01  serial  text 11
+    0x0c  heater  flag 0
+    0x10  gain    f16le    # A comment.
+
+| Type | A value to write |
+|-|-|
+| `u8`, `i8`, and `u16`, `i16`, `u32`, `i32`, `u64` or `i64` followed by `le` or `be` | `-3`, `0x1f` or `0b101` |
+| `f16le`, `f16be` | `1.5`, `-2e-3`, or the bits, as in `0x3c00` |
+| `flag BIT`, where bit 0 is the lowest | `on` or `1`, `off` or `0` |
+| `text LENGTH`, padded with zeros | `SN-0042`, or in quotes with `\"`, `\\` and `\xNN` |
+| `bytes LENGTH` | `02 00 5e 10 0a 07` |
+
+## What's proved
+- A write puts byte i at the page's start plus (a + i) modulo the page size, and changes no other byte. Where a long write lands on a byte twice, the later one stays. (src/pages.stet)
+- No command makes a write that crosses a page boundary unless the confirmation for it returned yes. Showing the warning, reading the answer and passing along the layout's page size are only tested. (src/shell.stet)
+- No bit belongs to two fields of one layout. Reading a layout file's text is only tested. (src/layouts.stet)
+- After a write to a field that didn't wrap, that field reads as the value written, and the layout's other fields read as they did. This is about values and bytes: finding a field by its name, and parsing and showing a value, are only tested. (src/access.stet)
+
+## What's checked at run time, or only tested
+- That a value fits its field, and that a write lands inside the image, are checked on every write.
+- Half-precision decimals are tested on every finite value, and on both sides of every midpoint.
+- Saving is tested against kills, power cuts, failing disks and a second shell. The warnings about unsaved changes and other files are tested too.
+- Generated sessions are compared with a model of the specification. Scripts try the built program at a real terminal, and on a 512 KB image with 262,000 fields.
