@@ -74,6 +74,13 @@ test "what there is of a short or a blank image can be read" with scenarios {
   })
 }
 
+test "help lists the commands, with no image loaded" with scenarios {
+  with_tool(() => {
+    lines = run_command("v1", input: "help").stdout.lines().map(line => "{line.cut(' ').0}")
+    expect lines.join(" ") == "load fields read write dump poke save help quit"
+  })
+}
+
 test "a script stops at its first error" with scenarios {
   with_tool(() => {
     expect on_board("read gian\nread gain") == refused("there's no field 'gian' under version 2")
