@@ -190,6 +190,87 @@ test "the layout follows the version when that's written" with scenarios {
   })
 }
 
+// Writes a layout with a field at the end of the first page, and another across that of the second.
+fn write_paged_layout(version: u8, page: Int) {
+  fields = "{page - 2} edge bytes 2\n{2 * page - 1} across bytes 2"
+  write_file("p{version}", "version {version}\npage {page}\n{fields}")
+}
+
+test "a write and a poke wrap at the layout's page size, however large" with scenarios {
+  page = each(3, 8, 16, 24, 32, 64, 128, 256, 512, 4096)
+  command = each("write across", "poke {2 * page - 1}")
+  with_tool(() => {
+    var memory = List.filled(3 * page, u8(0))
+    write_paged_layout(0, page)
+    write_file("image", memory)
+    result = run_command("p0 -i image", input: "write edge 0102\n{command} 0304\ny\nsave")
+    expect result.exit_code == 0 and result.stderr.count("warning: ") == 1
+    expect result.stderr.contains("past the end of page 0x{page.hex(4)}-0x{(2 * page - 1).hex(4)}.")
+
+    for (at, byte) in [(page - 2, 1), (page - 1, 2), (2 * page - 1, 3), (page, 4)] {
+      memory[at] = u8(byte)
+    }
+
+    expect read_file_bytes("image") == memory
+  })
+}
+
+// Versions 1 and 2 have the same fields, but `word` only lies across the smaller pages of
+// version 1. The images `small` and `large` have those versions, and are otherwise zeros.
+fn with_two_chips(scene: fn()) {
+  with_tool(() => {
+    for (name, version, page) in [("small", 1, 32), ("large", 2, 64)] {
+      write_file("v{version}", "version {version}\npage {page}\n95 word bytes 2")
+      write_file(name, concat([[u8(version)], List.filled(127, u8(0))]))
+    }
+
+    scene()
+  })
+}
+
+test "the page size follows the version, however that changes" with scenarios {
+  (image, switch, wraps) = each(
+    ("small", "load large", false),
+    ("large", "load small", true),
+    ("small", "write version 2", false),
+    ("large", "write version 1", true),
+    ("small", "poke 0 02", false),
+    ("large", "poke 0 01", true),
+    ("small", "poke 31 0002\ny", false),
+    ("large", "poke 63 0001\ny", true),
+    ("small", "poke 31 0002\nn", true),
+    ("large", "write version 1\nload small\nn\nwrite version 2", false),
+    ("large", "write version 1\nload large\ny", false),
+  )
+  command = each("write word", "poke 95")
+  with_two_chips(() => {
+    answer = if wraps { "y\n" } else { "" }
+    script = "{switch}\n{command} aabb\n{answer}save out"
+    result = run_command("v1 v2 -i {image}", input: script)
+    expect result.exit_code == 0
+    expect result.stderr.contains("at 0x005f runs past the end of page 0x0040-0x005f") == wraps
+
+    var expected = List.filled(128, u8(0))
+    expected[0] = if wraps { 1 } else { 2 }
+    expected[95] = 0xaa
+    expected[if wraps { 64 } else { 96 }] = 0xbb
+    expect read_file_bytes("out") == expected
+  })
+}
+
+test "a write that changes the version wraps at the page size that it began with" with scenarios {
+  with_two_chips(() => {
+    zeros = "00".repeat(31)
+    expect run_command("v1 v2 -i small", input: "poke 0 02{zeros}02\ny\nsave").exit_code == 0
+    expect read_file_bytes("small") == concat([[2], List.filled(127, u8(0))])
+
+    result = run_command("v1 v2 -i large", input: "poke 0 01{zeros}ff\nsave")
+    expect result.exit_code == 0 and result.stderr == ""
+    expect read_file_bytes("large")
+      == concat([[1], List.filled(31, u8(0)), [0xff], List.filled(95, u8(0))])
+  })
+}
+
 test "dump shows the image, or a part of it" with scenarios {
   with_tool(() => {
     expect on_board("dump").stdout.lines().size == 4
