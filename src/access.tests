@@ -1,4 +1,7 @@
+import random
 import ./layout_file
+import ./model_layouts
+import ./notation
 
 // `across` has two bytes in each of the first two pages.
 fn sample_layout() -> Layout {
@@ -26,4 +29,20 @@ test "a write that wraps changes the fields at the start of its page" {
     Change { name: "b", before: :flag(false), after: :flag(true) },
     Change { name: "across", before: :bytes([0, 0, 0, 0]), after: :bytes([7, 8, 0, 0]) },
   ]
+}
+
+test "every field of a random layout file reads as a plain model does" (seed: u64) {
+  var rng = random.new(seed)
+  model = model_layouts.random_layout(edit rng)
+  layout = layout_file.parse(model.file(7, edit rng))
+  expect layout.version == 7 and layout.page_size == model.page
+  expect layout.fields.size == model.fields.size
+
+  memory = rng.bytes(8 * model.page + 80)
+  for i, expected in model.fields {
+    field = layout.fields[i]
+    expect field.name == expected.name and field.address == expected.address
+    expect layout_file.type_name(field.kind) == expected.type_name()
+    expect read_field(memory, field).map(value => notation.show(value)) == expected.shown(memory)
+  }
 }
