@@ -5,6 +5,7 @@ import server/scenarios {
   HostProcess, CommandResult, check_all_or_nothing, check_concurrent, becomes_true, read_file_bytes,
   start_command, run_command, write_file,
 }
+import ./model_session { Session }
 
 const v1_layout: [u8] = embed "../examples/v1.layout"
 const v2_layout: [u8] = embed "../examples/v2.layout"
@@ -489,5 +490,27 @@ test "a session matches a model of the specification" (page: SmallPage, edits: E
       == reads.join("\n")
     expect result.stderr.count("warning: ") == question_count
     expect read_file_bytes("image") == memory
+  })
+}
+
+// Gives the scene a session that's been played out, on a machine with the files that it began with.
+// Afterward, every file has to hold what the model's does.
+fn with_session(seed: u64, scene: fn(Session)) {
+  var session = Session(seed)
+  with_tool(() => {
+    for name, contents in session.files { write_file(name, contents) }
+    session.play(40)
+    scene(session)
+    for name, contents in session.files { expect read_file_bytes(name) == contents }
+  })
+}
+
+test "a script over three random layouts says and saves what the model does" (seed: u64)
+    with scenarios {
+  with_session(seed, session => {
+    result = run_command("v1 v2 v3", input: session.text([:typed]))
+    expect result.stdout.lines() == session.text([:output]).lines()
+    expect result.stderr.lines() == session.text([:error]).lines()
+    expect result.exit_code == 0
   })
 }
