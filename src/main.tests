@@ -495,8 +495,8 @@ test "a session matches a model of the specification" (page: SmallPage, edits: E
 
 // Gives the scene a session that's been played out, on a machine with the files that it began with.
 // Afterward, every file has to hold what the model's does.
-fn with_session(seed: u64, scene: fn(Session)) {
-  var session = Session(seed)
+fn with_session(seed: u64, makes_mistakes: Bool, scene: fn(Session)) {
+  var session = Session(seed, makes_mistakes)
   with_tool(() => {
     for name, contents in session.files { write_file(name, contents) }
     session.play(40)
@@ -507,10 +507,19 @@ fn with_session(seed: u64, scene: fn(Session)) {
 
 test "a script over three random layouts says and saves what the model does" (seed: u64)
     with scenarios {
-  with_session(seed, session => {
-    result = run_command("v1 v2 v3", input: session.text([:typed]))
+  with_session(seed, makes_mistakes: false, session => {
+    result = run_command("v1 v2 v3", input: session.text([:command, :answer]))
     expect result.stdout.lines() == session.text([:output]).lines()
     expect result.stderr.lines() == session.text([:error]).lines()
     expect result.exit_code == 0
+  })
+}
+
+test "at a terminal, refused commands along the way change nothing" (seed: u64) with scenarios {
+  with_session(seed, makes_mistakes: true, session => {
+    process = start_command("TERM=dumb v1 v2 v3", has_terminal: true)
+    process.type_text("{session.text([:command, :answer])}quit\n".replace("\n", "\r"))
+    expect process.wait_for_exit(5m) == 0  // Each byte that's read takes some simulated time.
+    expect process.terminal_output().lines() == "{session.screen()}eeprom> ".lines()
   })
 }

@@ -3,11 +3,13 @@
 import random { Rng }
 import ./model_layouts { ModelField, ModelLayout, model_version_field, pick, spaced_hex }
 
-pub type Stream = typed | output | error
+pub type Stream = command | answer | output | error
 pub data Line { stream: Stream, text: Text }
 
+// A script stops at its first error, so only a session at a terminal `makes_mistakes`.
 pub data Session {
   rng: Rng,
+  makes_mistakes: Bool,
   layouts: Map<u8, ModelLayout> = Map(),
   files: Map<Text, List<u8>> = Map(),
   file_name: Text = "",
@@ -18,8 +20,8 @@ pub data Session {
 const images: [Str] = ["a", "b", "c"]
 
 // Versions 1 to 3 each get a layout of their own. An image may be too short for some of them.
-pub fn Session.new(seed: u64) -> Session {
-  var session = Session { rng: random.new(seed) }, longest = 1
+pub fn Session.new(seed: u64, makes_mistakes: Bool) -> Session {
+  var session = Session { rng: random.new(seed), makes_mistakes }, longest = 1
   for version in u8(1)..=3 {
     layout = model_layouts.random_layout(edit session.rng)
     session.files["v{version}"] = layout.file(version, edit session.rng).bytes
@@ -49,11 +51,24 @@ fn Session.random_bytes(edit self, count: Int) -> List<u8> {
 
 fn Session.add(edit self, stream: Stream, text: Str) { @lines.push(Line { stream, text }) }
 
-// Has the shell ask a question, and picks the answer.
-fn Session.ask(edit self, question: Str) -> Bool {
+// A command that's refused changes nothing, in the image or in a file.
+fn Session.refuse(edit self, command: Str, message: Str) {
+  if not @makes_mistakes { return }
+  @add(:command, command)
+  @add(:error, "error: {message}")
+}
+
+// Has the shell ask a question, and picks the answer. Returns none for one that's refused.
+fn Session.ask(edit self, question: Str) -> Bool? {
   @add(:error, "{question} [y/N]")
+  if @makes_mistakes and @rng.chance(0.1) {
+    @add(:answer, "yep")
+    @add(:error, "error: expected y or n, but got 'yep'")
+    return none
+  }
+
   is_yes = @rng.chance(0.6)
-  @add(:typed, pick(edit @rng, if is_yes { ["y", "YES"] } else { ["n", ""] }))
+  @add(:answer, pick(edit @rng, if is_yes { ["y", "YES"] } else { ["n", ""] }))
   is_yes
 }
 
@@ -72,6 +87,10 @@ fn Session.status(self) -> Text {
 }
 
 fn bytes_text(count: Int) -> Text { count.with_noun("byte", "bytes") }
+
+fn Session.past_the_end(self, subject: Str) -> Text {
+  "{subject} runs past the end of the image, which has {bytes_text(@memory.size)}"
+}
 
 fn span_text(first: Int, last: Int) -> Text {
   if first == last { "0x{first.hex(4)}" } else { "0x{first.hex(4)}-0x{last.hex(4)}" }
@@ -110,7 +129,8 @@ fn Session.device_write(edit self, address: Int, bytes: [u8]) {
     @add(:error, "warning: writing {subject} runs past the end of page {whole}.")
     @add(:error, "The last {bytes_text(excess)} will wrap to {wrapped}{own}:")
     @list_changes(:error, after)
-    if not @ask("Write anyway?") {
+    is_yes = @ask("Write anyway?") else return
+    if not is_yes {
       @add(:output, "nothing was written")
       return
     }
@@ -134,7 +154,7 @@ fn Session.write(edit self, field: ModelField) {
   }
 
   spellings = field.spellings(wanted).filter(text => text is not "nan" | "inf" | "-inf")
-  @add(:typed, "write {field.name} {pick(edit @rng, spellings)}")
+  @add(:command, "write {field.name} {pick(edit @rng, spellings)}")
   @device_write(field.address, wanted[field.address..][..field.size()])
 }
 
@@ -144,37 +164,88 @@ fn Session.poke(edit self) {
   near_end = @rng.between(1, 3) * page - @rng.between(0, min(page, 4))
   address = if @rng.chance(0.7) { near_end } else { @rng.below(@memory.size) }
   bytes = @random_bytes(@rng.between(1, if @rng.chance(0.2) { 2 * page + 1 } else { 6 }))
-  if not @layouts.has(@memory[0]) { return }
-  if List.filled_by(bytes.size, i => @landing(address, i)).any(at => at >= @memory.size) { return }
-  @add(:typed, "poke {address} {spaced_hex(bytes)}")
-  @device_write(address, bytes)
+  command = "poke {address} {spaced_hex(bytes)}"
+  if not @layouts.has(@memory[0]) {
+    @refuse(command, "the page size is unknown without a layout for version {@memory[0]}")
+  } else if List.filled_by(bytes.size, i => @landing(address, i)).any(at => at >= @memory.size) {
+    @refuse(command, @past_the_end("the write"))
+  } else {
+    @add(:command, command)
+    @device_write(address, bytes)
+  }
+}
+
+// Tries a value that's only just too large, or too small, for the field.
+fn Session.write_misfit(edit self, field: ModelField) {
+  is_above = @rng.chance(0.5)
+  (value, takes) = match field.shape {
+    :integer(size, is_signed, _) => {
+      count = i128(1) << (8 * size)
+      low = if is_signed { -count / 2 } else { 0 }
+      (
+        "{if is_above { low + count } else { low - 1 }}",
+        "a whole number from {low} to {low + count - 1}",
+      )
+    }
+    :half(_) => (
+      "{if is_above { 65520 } else { -65520 }}",
+      "a decimal from -65504 to 65504, or four hex digits of bits such as 0x3c00",
+    )
+    :flag(_) => ("{if is_above { 2 } else { -1 }}", "on or off")
+    :text(size) => (
+      "x".repeat(size + 1),
+      "at most {bytes_text(size)} of text, bare or in quotes with " + `\", \\ and \xNN`,
+    )
+    :bytes(size) => (
+      "ab".repeat(if is_above or size == 1 { size + 1 } else { size - 1 }),
+      "exactly {bytes_text(size)} in hex, two digits for each",
+    )
+  }
+
+  @refuse("write {field.name} {value}", "{field.name} takes {takes}")
+}
+
+// Names a field that only other layouts have, or that the image is too short for.
+fn Session.name_missing_field(edit self) {
+  name = "f{@rng.below(7)}"
+  command = if @rng.chance(0.5) { "read {name}" } else { "write {name} 01" }
+  match @fields().first_where(field => field.name == name) {
+    none => @refuse(command, "there's no field '{name}' under version {@memory[0]}")
+    some(field) => if not field.is_in(@memory) { @refuse(command, @past_the_end(name)) }
+  }
 }
 
 fn Session.read(edit self, field: ModelField) {
-  @add(:typed, "read {field.name}")
+  @add(:command, "read {field.name}")
   @add(:output, "{field.name} = {field.shown(@memory)}")
 }
 
 fn Session.may_discard(edit self) -> Bool {
   if @memory == (@files.get(@file_name) else []) { return true }
   @add(:error, "warning: {@file_name} has unsaved changes.")
-  @ask("Discard them?")
+  @ask("Discard them?") else false
 }
 
 fn Session.load(edit self, name: Str) {
-  @add(:typed, "load {name}")
+  @add(:command, "load {name}")
   if not @may_discard() { return }
-  @memory = @files.get(name) else return
+  contents = @files.get(name) else {
+    @add(:error, "error: can't load {name}: no such file or folder")
+    return
+  }
+
+  @memory = contents
   @file_name = name
   @add(:output, "loaded {name} ({bytes_text(@memory.size)}): {@status()}")
 }
 
 fn Session.save(edit self, chosen_name: Str) {
-  @add(:typed, "save {chosen_name}")
+  @add(:command, "save {chosen_name}")
   name = if chosen_name == "" { copy @file_name } else { "{chosen_name}" }
   if name != @file_name and @files.has(name) {
     @add(:error, "warning: {name} already exists.")
-    if not @ask("Overwrite it?") {
+    is_yes = @ask("Overwrite it?") else return
+    if not is_yes {
       @add(:output, "nothing was saved")
       return
     }
@@ -187,7 +258,7 @@ fn Session.save(edit self, chosen_name: Str) {
 
 fn Session.step(edit self) {
   field = pick(edit @rng, @fields().filter(each => each.is_in(@memory)))
-  match @rng.below(12) {
+  match @rng.below(17) {
     0..=4 => {
       @write(field)
       if @fields().has(field) { @read(field) }
@@ -196,6 +267,10 @@ fn Session.step(edit self) {
     8 => @write(model_version_field)
     9 => @read(field)
     10 => @load(pick(edit @rng, images))
+    11 => @write_misfit(field)
+    12 | 13 => @name_missing_field()
+    14 => if @makes_mistakes { @load("missing") }
+    15 => @refuse("save no/folder", "can't save no/folder: no such file or folder")
     else => @save(pick(edit @rng, ["", "", "a", "b", "new"]))
   }
 }
@@ -209,4 +284,52 @@ pub fn Session.play(edit self, step_count: Int) {
 
 pub fn Session.text(self, streams: [Stream]) -> Text {
   @lines.filter(line => streams.has(line.stream)).map(line => "{line.text}\n").join("")
+}
+
+// What a dumb terminal shows, without what's typed.
+pub fn Session.screen(self) -> Text {
+  pieces = @lines.map(line => match line.stream {
+    :command => "eeprom> "
+    :answer => ""
+    :output | :error => "{line.text}\n"
+  })
+
+  pieces.join("")
+}
+
+// Without this, a change to the odds could leave the sessions passing, but trying very little.
+test "the sessions reach every kind of event" {
+  var text = ""
+  for seed in u64(0)..30 {
+    var session = Session(seed, true)
+    session.play(40)
+    text.add(session.screen())
+  }
+
+  for event in [
+    ", wrapping",
+    "overwriting some of this",
+    "nothing was written",
+    "nothing was saved",
+    "Discard them?",
+    "the version changed: layout",
+    "the version changed: no layout",
+    "with 32-byte pages",
+    "with 64-byte pages",
+    "with 256-byte pages",
+    "is too short for",
+    "takes a whole number",
+    "takes a decimal",
+    "takes on or off",
+    "takes at most",
+    "takes exactly",
+    "there's no field",
+    "page size is unknown",
+    "the write runs past the end of the image",
+    "can't load",
+    "can't save",
+    "expected y or n",
+  ] {
+    expect text.contains(event)
+  }
 }
