@@ -26,6 +26,6 @@
 - A text's length counts bytes, and it may fill its field with no zero after it. It's shown without its trailing zeros, and with `\xNN` for a byte that isn't printable ASCII.
 - A file name or a value is the rest of the line, including any `#`, and `~` isn't expanded. Only a line that starts with `#` is a comment. A paste of several lines is refused.
 - Enter alone, Ctrl-C and Ctrl-D answer a question with no. In a script, an answer that isn't y, yes, n, no or blank is an error, but a no isn't.
-- `save FILE` makes that the image's file from then on. Saving asks first if the file exists under another name than the image's, or has changed since it was loaded or saved.
+- `save FILE` makes that the image's file from then on. Saving asks first if the file exists under another name than the image's, or has changed since it was loaded or saved. A save to a pipe or a device is refused.
 - With unsaved changes, `load` and `quit` ask first. The end of a script is then an error, and Ctrl-D warns once and leaves if it's pressed again before another command. A signal, or closing the terminal, ends the shell without saving.
 - Warnings, questions and errors go to standard error. History isn't kept between sessions.

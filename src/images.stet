@@ -35,7 +35,14 @@ pub fn Image.has_unsaved_changes(self) -> Bool { @memory != @saved }
 pub type Destination { file_name: Text, seen: Snapshot }
 
 pub fn Destination.inspect(file_name: Str) -> Destination {
-  Destination { file_name, seen: file_changes.snapshot(path_of(file_name)) }
+  // A pipe or a device can't be replaced, and reading one may never end. The only way out of that
+  // would be to kill the shell, with its unsaved changes.
+  path = path_of(file_name)
+  if io.stat(path)?.kind is some(:pipe | :socket | :char_device | :block_device) {
+    fail io.error(path, :not_file)
+  }
+
+  Destination { file_name, seen: file_changes.snapshot(path) }
 }
 
 // What a save could destroy that the user may not expect it to.

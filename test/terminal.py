@@ -46,6 +46,17 @@ session.press("quit\r")
 assert session.exit_code() == 0
 assert Path("image").read_bytes() == bytes([1, 0, 0, 0xAB, 0, 0, 0, 0])
 
+# A save to a pipe or a device is refused at once, so the changes can still be saved elsewhere.
+os.mkfifo("pipe")
+session = Session()
+session.press("write first 5\r", "first: 0 -> 5", "eeprom> ")
+for name in ["pipe", "/dev/null", "/dev/zero"]:
+    session.press(f"save {name}\r", f"can't save {name}: ", "eeprom> ")
+session.press("save\r", "saved image", "eeprom> ")
+session.press("quit\r")
+assert session.exit_code() == 0
+assert Path("image").read_bytes() == bytes([1, 5, 0, 0, 0, 0, 0, 0])
+
 # A terminal that closes during a question ends the shell, which saves nothing.
 session = Session()
 session.press("write first 5\r", "first: 0 -> 5", "eeprom> ")
