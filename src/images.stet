@@ -7,7 +7,11 @@ import ./pages { Write }
 pub type Memory = List<u8> where it.size >= 1
 
 // `saved` is what the file held when it was last loaded or saved.
-pub type Image { pub readonly file_name: Text, pub readonly memory: Memory, saved: List<u8> }
+pub type Image {
+  pub readonly file_name: Text,
+  pub readonly memory: Memory,
+  pub readonly saved: List<u8>,
+}
 
 pub data EmptyImage { file_name: Text }
 
@@ -25,6 +29,8 @@ pub fn Image.version(self) -> u8 { @memory[0] }
 // This is the only way to change an image's bytes.
 pub fn Image.apply(edit self, write: Write) {
   require write.fits(@memory.size)
+  claim pages.is_carried_out(write, old @memory, @memory)
+  claim @file_name == old @file_name and @saved == old @saved
 
   write.apply(edit @memory)
 }

@@ -10,6 +10,20 @@ pub spec fn target(write: Write, i: Int) -> Int {
   write.address / write.page_size * write.page_size + (write.address + i) % write.page_size
 }
 
+// Whether the write turns the memory `was` into `now`. Each byte is where the formula says, and no
+// other byte changes. A write of more than a page overwrites its own start, so only its last page
+// of bytes is left.
+pub spec fn is_carried_out(write: Write, was: [u8], now: [u8]) -> Bool {
+  count = write.bytes.size
+  now.size == was.size
+    and every i in max(count - write.page_size, 0)..count {
+      0 <= target(write, i) < now.size and now[target(write, i)] == write.bytes[i]
+    }
+    and every at in 0..now.size {
+      now[at] == was[at] or any i in 0..count { target(write, i) == at }
+    }
+}
+
 // Whether the first byte of the span and the last are in different pages.
 pub spec fn crosses_boundary(write: Write) -> Bool {
   last = write.address + write.bytes.size - 1
@@ -33,22 +47,21 @@ pub fn Write.wraps(self) -> Bool {
 
 // Whether every byte lands in a memory of this size, whose last page may be incomplete.
 pub fn Write.fits(self, memory_size: Size) -> Bool {
-  min(@address + @bytes.size, @page_end()) <= memory_size
+  claim if @bytes.size > 0 {
+    result == every i in 0..@bytes.size { target(self, i) < memory_size }
+  }
+
+  end = min(@address + @bytes.size, @page_end())
+
+  // The byte just before any wrap lands highest.
+  prove if @bytes.size > 0 { target(self, end - 1 - @address) == end - 1 }
+  end <= memory_size
 }
 
 pub fn Write.apply(self, edit memory: [u8]) {
   require @fits(memory.size)
 
-  // Each byte is where the formula says. A write of more than a page overwrites its own start, so
-  // only its last page of bytes is left.
-  claim every i in max(@bytes.size - @page_size, 0)..@bytes.size {
-    memory[target(self, i)] == @bytes[i]
-  }
-
-  // No other byte changes.
-  claim every at in 0..memory.size {
-    memory[at] == (old memory)[at] or any i in 0..@bytes.size { target(self, i) == at }
-  }
+  claim is_carried_out(self, old memory, memory)
 
   // Whatever the formula says, no other page is harmed.
   claim every at in 0..memory.size {
