@@ -37,7 +37,7 @@ pub type Layout {
   pub readonly page_size: PageSize,
   pub readonly fields: List<Field>,
 }
-  claim @fields.size >= 1
+  claim @fields.size >= 1 and @fields[0] == version_field
   // Each field ends before any later one starts.
   claim every j in 0..@fields.size {
     every i in 0..j { @fields[i].end_bit() <= @fields[j].start_bit() }
@@ -54,6 +54,8 @@ pub proof fn fields_never_overlap(layout: Layout, i: Size, j: Size, address: Int
 pub data Overlap { other: Text }
 
 pub fn Layout.new(version: u8, page_size: PageSize) -> Layout {
+  claim result.version == version and result.page_size == page_size and result.fields.size == 1
+
   Layout { version, page_size, fields: [version_field] }
 }
 
@@ -61,6 +63,7 @@ pub fn Layout.new(version: u8, page_size: PageSize) -> Layout {
 pub fn Layout.add(edit self, take field: Field) {
   claim succeeds == every other in old @fields { other.end_bit() <= (old field).start_bit() }
   claim @fields == if succeeds { old @fields + [old field] } else { old @fields }
+  claim @version == old @version and @page_size == old @page_size
 
   last = @fields[@fields.size - 1]
   if field.start_bit() < last.end_bit() { fail Overlap { other: last.name } }

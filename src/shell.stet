@@ -10,6 +10,7 @@ import ./layouts { Field, Layout }
 import ./notation
 import ./pages { Write }
 import ./reports
+import ./rules
 
 // `has_input_ended` is true from the end of the input until the next command.
 pub type Shell { catalog: Catalog, image: Image? = none, has_input_ended: Bool = false }
@@ -159,6 +160,12 @@ pub fn Shell.end_input(edit self) {
 pub fn Shell.run(edit self, command: Command) -> Next {
   // No command has a way around the warning.
   claim never uses Image.apply except [Shell.submit]
+
+  // A write is made to the loaded image, at the page size of the layout that's in force for it.
+  claim identical(@catalog, old @catalog)
+  claim before Image.apply(image, write) {
+    old @image == image and rules.has_layouts_page_size(write, old @catalog, image.memory)
+  }
 
   @has_input_ended = false
   match command {
