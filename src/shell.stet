@@ -167,6 +167,20 @@ pub fn Shell.run(edit self, command: Command) -> Next {
     old @image == image and rules.has_layouts_page_size(write, old @catalog, image.memory)
   }
 
+  // A write that's asked for is carried out just as the device would, unless it crosses a page
+  // boundary and gets no yes. Nothing else but a load changes a byte.
+  claim if command is not :load(_) and old @image is some(was) {
+    @image is some(now) and match rules.requested_write(command, @catalog, was.memory) {
+      some(write) if not pages.crosses_boundary(write) or dialog.confirm returned true =>
+        succeeds and pages.is_carried_out(write, was.memory, now.memory)
+      some(_) => now.memory == was.memory
+      none => now.memory == was.memory and if command is :write(_, _) | :poke(_, _) { fails }
+    }
+  }
+
+  // A command that's refused changes nothing.
+  claim if fails { @image == old @image }
+
   @has_input_ended = false
   match command {
     :load(file_name) => if @may_discard() { @load(file_name) }
