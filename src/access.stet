@@ -15,6 +15,7 @@ pub fn field_write(memory: [u8], field: Field, value: Value, page_size: PageSize
   require field.end() <= memory.size, field.kind.can_hold(value)
   claim result.address == field.address and result.bytes.size == field.kind.size()
   claim result.page_size == page_size and result.fits(memory.size)
+  claim field.kind.decode(result.bytes) == value
 
   bytes = field.kind.encode(value, memory[field.address..field.end()])
   Write { address: field.address, bytes, page_size }
@@ -38,18 +39,18 @@ pub fn changes(memory: [u8], layout: Layout, write: Write) -> List<Change> {
   })
 }
 
-// This is only here to be proved. After a write to field i that didn't wrap, that field reads as
-// the value written, and any other field j reads as it did.
-pub fn reads_back(memory: [u8], layout: Layout, i: Size, j: Size, value: Value) -> Bool {
-  require i < layout.fields.size, j < layout.fields.size
-  require layout.fields[i].end() <= memory.size, layout.fields[i].kind.can_hold(value)
-  claim result
+// A write to a field that stays in its page reads back, and leaves the layout's other fields alone.
+pub proof fn write_reads_back(was: [u8], now: [u8], layout: Layout, field: Field, value: Value) {
+  require layout.fields.has(field), field.end() <= was.size, field.kind.can_hold(value)
 
-  write = field_write(memory, layout.fields[i], value, layout.page_size)
-  if write.wraps() { return true }
+  spec write = field_write(was, field, value, layout.page_size)
 
-  var written = copy memory
-  write.apply(edit written)
-  expected = if i == j { copy value } else { read_field(memory, layout.fields[j]) }
-  read_field(written, layout.fields[j]) == expected
+  require not pages.crosses_boundary(write), pages.is_carried_out(write, was, now)
+
+  claim read_field(now, field) == value
+  claim every other in layout.fields {
+    other == field or read_field(now, other) == read_field(was, other)
+  }
+
+  claim field == layouts.version_field or now[0] == was[0]
 }

@@ -7,6 +7,7 @@ import ./images { Memory }
 import ./layouts { Field }
 import ./notation
 import ./pages { Write }
+import ./values { Value }
 
 // Whether the write is made at the page size that the layout for the image's first byte gives.
 // With no such layout, it has to be of one byte, which lands in the same place at any size.
@@ -27,6 +28,11 @@ pub spec fn field_named(name: Str, catalog: Catalog, memory: Memory) -> Field? {
   if field.end() <= memory.size { field } else { none }
 }
 
+// What `read` has to show for this name.
+pub spec fn reading(name: Str, catalog: Catalog, memory: Memory) -> Value? {
+  access.read_field(memory, try field_named(name, catalog, memory))
+}
+
 // The write that a command asks for. It's none for other commands, and for one to be refused.
 pub spec fn requested_write(command: Command, catalog: Catalog, memory: Memory) -> Write? {
   page_size = catalog.by_version.get(memory[0])?.page_size
@@ -42,4 +48,24 @@ pub spec fn requested_write(command: Command, catalog: Catalog, memory: Memory) 
     }
     else => none
   }
+}
+
+// Whether every field but this one, in the layout that `was` has, reads in `now` as it did.
+pub spec fn leaves_others(field: Field, catalog: Catalog, was: Memory, now: Memory) -> Bool {
+  layout = catalog.by_version.get(was[0]) else return true
+  every other in layout.fields {
+    other == field or access.read_field(now, other) == access.read_field(was, other)
+  }
+}
+
+// Whether `write NAME TEXT`, unless it's refused or crosses a page boundary, has left the name
+// reading as that value and the other fields as they were. Only the version switches the layout.
+pub spec fn reads_back(name: Str, text: Str, catalog: Catalog, was: Memory, now: Memory) -> Bool {
+  field = field_named(name, catalog, was) else return true
+  parsed = notation.parse(field.kind, text) else return true
+  page_size = catalog.by_version.get(was[0])?.page_size else 1
+  field.address / page_size != (field.end() - 1) / page_size
+    or (reading(name, catalog, now) == parsed.value
+      and leaves_others(field, catalog, was, now)
+      and (field == layouts.version_field or now[0] == was[0]))
 }

@@ -69,6 +69,13 @@ pub fn Shell.load(edit self, file_name: Str) {
 }
 
 fn Shell.show_field(self, name: Str) {
+  claim if @image is some(image) {
+    match rules.reading(name, @catalog, image.memory) {
+      some(value) => succeeds and io.printed() == "{name} = {notation.show(value)}\n".bytes
+      none => fails
+    }
+  }
+
   value = access.read_field(@loaded().memory, @field(name)) else panic("the image has the field")
   Console.print("{name} = {notation.show(value)}")
 }
@@ -101,6 +108,10 @@ fn Shell.submit(edit self, write: Write) {
 }
 
 fn Shell.write_field(edit self, name: Str, text: Str) {
+  claim if old @image is some(was) {
+    @image is some(now) and rules.reads_back(name, text, old @catalog, was.memory, now.memory)
+  }
+
   field = @field(name)
   parsed = notation.parse(field.kind, text)
     else fail Refusal { message: "{name} takes {notation.expectation(field.kind)}" }
@@ -109,7 +120,15 @@ fn Shell.write_field(edit self, name: Str, text: Str) {
     Console.print("{text} rounds to {notation.show(parsed.value)} in half precision")
   }
 
-  @submit(access.field_write(@loaded().memory, field, parsed.value, @layout().page_size))
+  write = access.field_write(@loaded().memory, field, parsed.value, @layout().page_size)
+  spec was = @loaded().memory
+  spec layout = @layout()
+  @submit(write)
+
+  // The prover finds its way without this step, but takes far longer.
+  proof if not pages.crosses_boundary(write) and @image is some(now) {
+    access.write_reads_back(was, now.memory, layout, field, parsed.value)
+  }
 }
 
 fn Shell.poke(edit self, address: Size, bytes: [u8]) {
@@ -177,6 +196,14 @@ pub fn Shell.run(edit self, command: Command) -> Next {
       none => now.memory == was.memory and if command is :write(_, _) | :poke(_, _) { fails }
     }
   }
+
+  // After a write to a field that didn't wrap, it reads as the value written, and no other changes.
+  claim if command is :write(name, text) and old @image is some(was) {
+    @image is some(now) and rules.reads_back(name, text, @catalog, was.memory, now.memory)
+  }
+
+  // And that reading is what `read` prints.
+  claim if command is :read(name) { Shell.show_field(name: name) called }
 
   // A command that's refused changes nothing.
   claim if fails { @image == old @image }
