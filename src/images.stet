@@ -19,6 +19,14 @@ pub data EmptyImage { file_name: Text }
 fn path_of(file_name: Str) -> Path { system.any_path(file_name) }
 
 pub fn Image.load(file_name: Str) -> Image {
+  claim if succeeds {
+    result.file_name == file_name
+      and result.saved == result.memory
+      and any io.read(path, _) returned bytes {
+        path == path_of(file_name) and bytes == result.memory
+      }
+  }
+
   memory = io.read(path_of(file_name))
   if memory.is_empty() { fail EmptyImage { file_name } }
   Image { file_name, memory, saved: memory }
@@ -38,9 +46,15 @@ pub fn Image.apply(edit self, write: Write) {
 pub fn Image.has_unsaved_changes(self) -> Bool { @memory != @saved }
 
 // A file to save to, as it was before the user was asked about it.
-pub type Destination { file_name: Text, seen: Snapshot }
+pub type Destination { pub readonly file_name: Text, pub readonly seen: Snapshot }
 
 pub fn Destination.inspect(file_name: Str) -> Destination {
+  claim if succeeds {
+    result.file_name == file_name and any file_changes.snapshot(path, _) returned seen {
+      path == path_of(file_name) and seen.bytes == result.seen.bytes
+    }
+  }
+
   // A pipe or a device can't be replaced, and reading one may never end. The only way out of that
   // would be to kill the shell, with its unsaved changes.
   path = path_of(file_name)
@@ -67,6 +81,16 @@ pub fn Image.hazard(self, destination: Destination) -> Hazard? {
 pub fn Image.save(edit self, destination: Destination) {
   claim @memory == old @memory
   claim if fails { @saved == old @saved and @file_name == old @file_name }
+  claim if succeeds { @saved == @memory and @file_name == destination.file_name }
+
+  // The whole image goes to the file that was inspected, and only then counts as saved.
+  claim before Snapshot.replace_if_unchanged(seen, path, bytes) {
+    seen.bytes == destination.seen.bytes
+      and path == path_of(destination.file_name)
+      and bytes == old @memory
+  }
+
+  claim if succeeds { Snapshot.replace_if_unchanged returned _ }
 
   destination.seen.replace_if_unchanged(path_of(destination.file_name), @memory)
   @file_name = destination.file_name

@@ -3,7 +3,7 @@
 import ./access
 import ./catalog { Catalog }
 import ./commands { Command }
-import ./images { Memory }
+import ./images { Destination, Image, Memory }
 import ./layouts { Field }
 import ./notation
 import ./pages { Write }
@@ -68,4 +68,11 @@ pub spec fn reads_back(name: Str, text: Str, catalog: Catalog, was: Memory, now:
     or (reading(name, catalog, now) == parsed.value
       and leaves_others(field, catalog, was, now)
       and (field == layouts.version_field or now[0] == was[0]))
+}
+
+// Whether a save there can destroy nothing: there's no file, or it's the image's own, as it was
+// left.
+pub spec fn is_harmless(destination: Destination, image: Image) -> Bool {
+  contents = destination.seen.bytes else return true
+  destination.file_name == image.file_name and contents == image.saved
 }

@@ -170,6 +170,10 @@ fn Shell.may_discard(self) -> Bool {
 // Refuses to drop unsaved changes, but only once in a row, since input that has ended for good
 // can't answer a question.
 pub fn Shell.end_input(edit self) {
+  claim fails
+    == (not old @has_input_ended and @image is some(image) and image.memory != image.saved)
+  claim @image == old @image
+
   is_repeat = replace(edit @has_input_ended, true)
   if @image is some(image) and image.has_unsaved_changes() and not is_repeat {
     fail Refusal { message: "{image.file_name} has unsaved changes; end with save or quit" }
@@ -205,8 +209,42 @@ pub fn Shell.run(edit self, command: Command) -> Next {
   // And that reading is what `read` prints.
   claim if command is :read(name) { Shell.show_field(name: name) called }
 
+  // Only `save` changes a file: the one that it names, or else the image's own. If that could
+  // destroy anything, it takes a yes.
+  claim never uses files except [files.read, Image.save]
+  claim before Image.save(image, destination) {
+    old @image == image
+      and command is :save(chosen_name)
+      and destination.file_name == (chosen_name else image.file_name)
+      and (rules.is_harmless(destination, image) or last dialog.confirm returned true)
+  }
+
+  // Changes only count as saved once they are, and a save that isn't made was declined or refused.
+  claim if old @image is some(was) and command is not :load(_) {
+    Image.save returned _
+      or (@image is some(now) and now.saved == was.saved and now.file_name == was.file_name)
+  }
+
+  claim if command is :save(_) and succeeds {
+    Image.save returned _ or dialog.confirm returned false
+  }
+
+  // It takes a yes to leave unsaved changes, or to load over them.
+  claim if old @image is some(was) and was.memory != was.saved {
+    dialog.confirm returned true or ((fails or result == :carry_on) and Image.load never called)
+  }
+
+  // What's loaded is what the named file holds.
+  claim if command is :load(file_name) {
+    @image == old @image
+      or any Image.load(name) returned image { name == file_name and @image == image }
+  }
+
   // A command that's refused changes nothing.
   claim if fails { @image == old @image }
+
+  // The end of the input has to warn again.
+  claim not @has_input_ended
 
   @has_input_ended = false
   match command {
