@@ -24,12 +24,29 @@ pub fn field_write(memory: [u8], field: Field, value: Value, page_size: PageSize
 // A field that the write changes. `before` and `after` differ.
 pub data Change { name: Text, before: Value, after: Value }
 
+pub fn after_write(memory: [u8], write: Write) -> List<u8> {
+  require write.fits(memory.size)
+  claim pages.is_carried_out(write, memory, result)
+
+  var written = copy memory
+  write.apply(edit written)
+  written
+}
+
 // Says what the write would do to the layout's fields, without doing it.
 pub fn changes(memory: [u8], layout: Layout, write: Write) -> List<Change> {
   require write.fits(memory.size)
 
-  var written = copy memory
-  write.apply(edit written)
+  // No field that the write would change is left out.
+  claim every field in layout.fields {
+    if read_field(memory, field) is some(before)
+        and read_field(after_write(memory, write), field) is some(after)
+        and before != after {
+      result.has(Change { name: field.name, before, after })
+    }
+  }
+
+  written = after_write(memory, write)
   (start, end) = (write.page_start(), write.page_end())
   layout.fields.filter_map(field => {
     if field.end() <= start or field.address >= end { return none }

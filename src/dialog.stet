@@ -57,6 +57,11 @@ table parse_answer(answer: Str) -> Bool? {
 // A script answers with its next line. If that's a command, then its author didn't expect the
 // question, so it's an error and not a no.
 fn ask_plainly(question: Str) -> Bool {
+  claim if succeeds {
+    last read_plain_line returned some(line)
+      and result == (line.trim().lower_ascii() is "y" | "yes")
+  }
+
   io.print_error("{question} [y/N]")
   answer = read_plain_line() else fail Refusal { message: "the input ended before an answer" }
   parse_answer(answer.trim().lower_ascii())
@@ -65,6 +70,15 @@ fn ask_plainly(question: Str) -> Bool {
 
 // Shows the warning, and returns true only if the user then says yes.
 pub fn confirm(warning: Str, question: Str) -> Bool {
+  // Every line of the warning is shown, in order, before the question is asked.
+  claim before complain(line) { warning.lines().get(complain.calls.size) == line }
+  claim before ask_plainly(_) { complain.calls.size == warning.lines().size }
+  claim before prompt.confirm(_, default) {
+    complain.calls.size == warning.lines().size and default == false
+  }
+
+  claim if succeeds and result { ask_plainly returned true or prompt.confirm returned true }
+
   for line in warning.lines() { complain(line) }
   if is_script() { return ask_plainly(question) }
 

@@ -6,6 +6,7 @@ import io
 import ./catalog { Catalog }
 import ./commands { Refusal }
 import ./dialog { CommandReader }
+import ./images
 import ./layout_file
 import ./shell { Next, Shell }
 
@@ -18,6 +19,11 @@ data Options {
 }
 
 Options is cli.Cli { layouts as "LAYOUT", image as "-i --image FILE" }
+
+// Only commands change the image or a file, so the claims of `Shell.run` cover the whole program.
+claim never uses images.Image.apply except [Shell.run]
+claim never uses files except [files.read, Shell.run]
+claim never uses images.Image.load except [start, Shell.run]
 
 fn read_catalog(files: [cli.File]) -> Catalog {
   var catalog = Catalog.new()

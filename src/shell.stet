@@ -94,6 +94,16 @@ fn Shell.submit(edit self, write: Write) {
     applied == write and (not pages.crosses_boundary(write) or last dialog.confirm returned true)
   }
 
+  // The only question is about this write, and what it would do to the layout in force.
+  claim before dialog.confirm(warning, _) {
+    pages.crosses_boundary(write)
+      and old @image is some(image)
+      and warning == reports.wrap_warning(
+        write,
+        access.changes(image.memory, (old @catalog).layout(image.memory[0]), write),
+      )
+  }
+
   changes = access.changes(@loaded().memory, @layout(), write)
   if write.wraps() and not dialog.confirm(reports.wrap_warning(write, changes), "Write anyway?") {
     Console.print("nothing was written")
