@@ -97,6 +97,25 @@ fn parse_any_size(kind: Kind, text: Str) -> Parsed? {
 pub fn parse(kind: Kind, text: Str) -> Parsed? {
   claim if result is some(parsed) { kind.can_hold(parsed.value) }
 
+  // A number, a text or bytes are taken whole if they fit, and are otherwise refused.
+  claim if kind is :integer(integer) and parse_signed(text) is some(n) {
+    fits = integer.lowest() <= n <= integer.highest()
+    result == if fits { Parsed { value: :integer(n) } } else { none }
+  }
+
+  claim if kind is :bytes(length) and parse_bytes(text) is some(bytes) {
+    result == if bytes.size == length { Parsed { value: :bytes(bytes) } } else { none }
+  }
+
+  claim if kind is :text(length) and parse_text(text) is some(bytes) {
+    if bytes.size > length {
+      result is none
+    } else {
+      result?.value is some(:text(padded))
+        and every i in 0..length { padded.get(i) == (bytes.get(i) else 0) }
+    }
+  }
+
   parsed = try parse_any_size(kind, text)
   if kind.can_hold(parsed.value) { parsed } else { none }
 }

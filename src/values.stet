@@ -47,9 +47,19 @@ pub fn Kind.can_hold(self, value: Value) -> Bool {
   }
 }
 
+// The number that the bytes are the digits of, in base 256.
+spec fn number_in(bytes: [u8], order: ByteOrder) -> Int {
+  if bytes.size == 0 { return 0 }
+  match order {
+    :little => bytes[0] + 256 * number_in(bytes[1..], order)
+    :big => 256 * number_in(bytes[..bytes.size - 1], order) + bytes[bytes.size - 1]
+  }
+}
+
 fn read_unsigned(bytes: [u8], width: Width, order: ByteOrder) -> u64 {
   require bytes.size == width.size
   claim result < width.count
+  claim result == number_in(bytes, order) by { unfold number_in(bytes, order) 9 }
 
   match (width, order) {
     (:bits8, _) => bytes[0]
@@ -74,6 +84,20 @@ fn unsigned_bytes(n: u64, width: Width, order: ByteOrder) -> List<u8> {
 
 pub fn Kind.decode(self, bytes: [u8]) -> Value {
   require bytes.size == @size()
+
+  // Since `encode` undoes this, a field holds just the values that its bytes can stand for.
+  claim @can_hold(result)
+  claim match self {
+    :integer(integer) => {
+      top = if integer.order == :big { bytes[0] } else { bytes[bytes.size - 1] }
+      is_negative = integer.is_signed and top >= 0x80
+      result is :integer(n)
+        and n == number_in(bytes, integer.order) - if is_negative { integer.width.count } else { 0 }
+    }
+    :half(order) => result is :half(number) and number.bits() == number_in(bytes, order)
+    :flag(bit) => result == :flag((bytes[0] & (u8(1) << bit)) != 0)
+    :text(_) | :bytes(_) => result is :text(held) | :bytes(held) and held == bytes
+  }
 
   match self {
     :integer(integer) => {
