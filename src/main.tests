@@ -368,6 +368,11 @@ test "whatever fails, the file is the old image or the new one" with scenarios {
   with_tool(() => check_all_or_nothing("v2 -i board", input: "write trim 1\nwrite gain 2\nsave"))
 }
 
+test "whatever fails, a save elsewhere leaves the old file or the whole image" with scenarios {
+  save = each("save new", "save blank\ny")
+  with_tool(() => check_all_or_nothing("v2 -i board", input: "write trim 1\n{save}"))
+}
+
 test "of two shells that patch one file at once, neither loses the other's patch" with scenarios {
   with_tool(
     () => check_concurrent(
@@ -424,6 +429,31 @@ test "at a terminal, only a yes lets a write wrap" with scenarios {
     process.type_text("\u{4}")
     expect process.wait_for_exit(1s) == 0
     expect read_file_bytes("board") == board
+  })
+}
+
+test "at a terminal, the names that complete follow the version" with scenarios {
+  with_tool(() => {
+    process = start_command("v1 v2 -i board", has_terminal: true)
+    press(process, "write version 1\r", "16-byte pages\neeprom>")
+    press(process, "read h\t\r", "heater = on\neeprom>")
+    press(process, "read cy\t\r", "there's no field 'cy' under version 1\neeprom>")
+    press(process, "write version 2\r", "16-byte pages\neeprom>")
+    press(process, "read cy\t\r", "cycles = 87 (0x57)\neeprom>")
+  })
+}
+
+test "at a terminal, Ctrl-D warns again after another command, or a failed save" with scenarios {
+  with_tool(() => {
+    process = start_command("v2 -i board", has_terminal: true)
+    for (command, reply) in [("write trim 1", "-3 -> 1"), ("save no/folder", "file or folder")] {
+      press(process, "{command}\r", "{reply}\neeprom>")
+      press(process, "\u{4}", "end with save or quit\neeprom>")
+    }
+
+    press(process, "save\r", "saved board (64 bytes)\neeprom>")
+    process.type_text("\u{4}")
+    expect process.wait_for_exit(1s) == 0 and read_file_bytes("board") == trimmed_board()
   })
 }
 

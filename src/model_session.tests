@@ -1,6 +1,7 @@
 // Makes up a session, and works out from SPEC.md and NOTES.md what the shell has to say and save.
 // This imports none of the program's code, so that a slip there can't be in both.
 import random { Rng }
+import unicode
 import ./model_layouts { ModelField, ModelLayout, model_version_field, pick, spaced_hex }
 
 pub type Stream = command | answer | output | error
@@ -220,6 +221,19 @@ fn Session.read(edit self, field: ModelField) {
   @add(:output, "{field.name} = {field.shown(@memory)}")
 }
 
+fn Session.list_fields(edit self) {
+  page = @page()
+  rows: List<List<Text>> = @fields().map(field => {
+    crosses = field.address / page != (field.address + field.size() - 1) / page
+    kind = field.type_name() + if crosses { " (wraps)" } else { "" }
+    value = if field.is_in(@memory) { field.shown(@memory) } else { "(past the image's end)" }
+    ["0x{field.address.hex(4)}", field.name, kind, value]
+  })
+
+  @add(:command, "fields")
+  for row in unicode.format_table(rows, []).lines() { @add(:output, row) }
+}
+
 fn Session.may_discard(edit self) -> Bool {
   if @memory == (@files.get(@file_name) else []) { return true }
   @add(:error, "warning: {@file_name} has unsaved changes.")
@@ -258,7 +272,7 @@ fn Session.save(edit self, chosen_name: Str) {
 
 fn Session.step(edit self) {
   field = pick(edit @rng, @fields().filter(each => each.is_in(@memory)))
-  match @rng.below(17) {
+  match @rng.below(18) {
     0..=4 => {
       @write(field)
       if @fields().has(field) { @read(field) }
@@ -271,6 +285,7 @@ fn Session.step(edit self) {
     12 | 13 => @name_missing_field()
     14 => if @makes_mistakes { @load("missing") }
     15 => @refuse("save no/folder", "can't save no/folder: no such file or folder")
+    16 => @list_fields()
     else => @save(pick(edit @rng, ["", "", "a", "b", "new"]))
   }
 }
@@ -329,6 +344,7 @@ test "the sessions reach every kind of event" {
     "can't load",
     "can't save",
     "expected y or n",
+    "(wraps)",
   ] {
     expect text.contains(event)
   }

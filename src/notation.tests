@@ -49,6 +49,11 @@ test "what doesn't fit, or is mistyped, is refused" {
   for text in ["00", "00 11 22", "0 011", "zz00"] { expect parse(:bytes(2), text) is none }
 }
 
+test "a number that's too large isn't taken for its low bits" {
+  zeros = "0".repeat(each(2, 4, 8, 16, 32, 64) - 1)
+  expect parse(each(byte, small), "{each("", "-")}0x1{zeros}5") is none
+}
+
 test "any text or bytes can be typed back as they're shown" (bytes: List<u8>) {
   length = Length.of(bytes.size) else return
   for kind in [Kind.text(length), :bytes(length)] {
