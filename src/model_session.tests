@@ -69,7 +69,7 @@ fn Session.ask(edit self, question: Str) -> Bool? {
   }
 
   is_yes = @rng.chance(0.6)
-  @add(:answer, pick(edit @rng, if is_yes { ["y", "YES"] } else { ["n", ""] }))
+  @add(:answer, pick(edit @rng, if is_yes { ["y", "yes", "YES"] } else { ["n", "no", ""] }))
   is_yes
 }
 

@@ -244,9 +244,9 @@ pub fn Shell.run(edit self, command: Command) -> Next {
     dialog.confirm returned true or ((fails or result == :carry_on) and Image.load never called)
   }
 
-  // What's loaded is what the named file holds.
-  claim if command is :load(file_name) {
-    @image == old @image
+  // A load gives the image that the named file holds, unless it's declined or refused.
+  claim if command is :load(file_name) and succeeds {
+    (dialog.confirm returned false and @image == old @image)
       or any Image.load(name) returned image { name == file_name and @image == image }
   }
 
