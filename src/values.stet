@@ -59,7 +59,7 @@ spec fn number_in(bytes: [u8], order: ByteOrder) -> Int {
 fn read_unsigned(bytes: [u8], width: Width, order: ByteOrder) -> u64 {
   require bytes.size == width.size
   claim result < width.count
-  claim result == number_in(bytes, order) by { unfold number_in(bytes, order) 9 }
+  claim result == number_in(bytes, order)
 
   match (width, order) {
     (:bits8, _) => bytes[0]
