@@ -64,13 +64,20 @@ There's one file for each version. It gives the version, the page size, and a li
 | `bytes LENGTH` | `02 00 5e 10 0a 07` |
 
 ## What's proved
-- A write puts byte i at the page's start plus (a + i) modulo the page size, and changes no other byte. Where a long write lands on a byte twice, the later one stays. (src/pages.stet)
-- No command makes a write that crosses a page boundary unless the confirmation for it returned yes. Showing the warning, reading the answer and passing along the layout's page size are only tested. (src/shell.stet)
-- No bit belongs to two fields of one layout. Reading a layout file's text is only tested. (src/layouts.stet)
-- After a write to a field that didn't wrap, that field reads as the value written, and the layout's other fields read as they did. This is about values and bytes: finding a field by its name, and parsing and showing a value, are only tested. (src/access.stet)
+These are claims of `Shell.run`, which carries out every command (src/shell.stet), and of what it calls. No other code can change the image's bytes or a file. The proofs start from a parsed command and parsed layouts, so reading a command line or a layout file, page size included, is only tested.
+
+- **Where bytes land.** A `write` or a `poke` puts byte i at the page's start plus (a + i) modulo the page size, and changes no other byte. Where a long write lands on a byte twice, the later one stays. The page size is that of the layout for the image's first byte, as the command begins. No other command but `load` changes a byte.
+- **The warning.** A write that crosses a page boundary is made only after its warning has been printed and the answer was yes. Any other valid write is made without a question. The list of changes that the warning is built from leaves out no field that the image has all of. The warning's wording is only tested, and so is reading the answer's keys at a terminal.
+- **No overlap.** No bit belongs to two fields of one layout (src/layouts.stet). How many bytes each type takes is only tested, and so is that names are unique.
+- **Reading back.** After a `write` that didn't wrap, `read` of that name prints the value written, even if it's the version. The other fields of that layout hold what they did. How a value is spelled, when it's typed or shown, is only tested.
+- **Values.** A field's bytes stand for its value in the byte order and sign that its type gives (src/values.stet). Once it's been read from the line, a whole number, a text or a list of bytes is stored whole or refused, and is never cut down (src/notation.stet).
+- **Files.** `load` gives the bytes that were read from the named file. Only `save` changes a file, and it hands the whole image to the library's safe replace. That takes a yes, unless the file was missing, or was the image's own and unchanged. What a crash or a second shell does to a save is only tested.
+- **Unsaved changes.** `load` and `quit` only drop them after a yes, and the end of the input is refused the first time. That the shell then stays, or that a script exits with 1, is only tested, as are the words of the warnings about files and unsaved changes.
+- **Refusals.** A command that's refused leaves the image in the shell as it was.
 
 ## What's checked at run time, or only tested
 - That a value fits its field, and that a write lands inside the image, are checked on every write.
 - Half-precision decimals are tested on every finite value, and on both sides of every midpoint.
-- Saving is tested against kills, power cuts, failing disks and a second shell. The warnings about unsaved changes and other files are tested too.
-- Generated sessions are compared with a model of the specification. Scripts try the built program at a real terminal, and on a 512 KB image with 262,000 fields.
+- Saving is tested against kills, power cuts, failing disks and a second shell.
+- Generated sessions are compared with a model of the specification, in every line that's printed and every file that's saved (src/model_session.tests). Each has three random layouts, with fields of every type and pages of 1 to 256 bytes, and switches among them by loads and writes. At a terminal, they include refused commands.
+- Completion and `dump` are tested on examples. Scripts try the built program at a real terminal, and on a 512 KB image with 262,000 fields.
