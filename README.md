@@ -64,10 +64,10 @@ There's one file for each version. It gives the version, the page size, and a li
 | `bytes LENGTH` | `02 00 5e 10 0a 07` |
 
 ## What's proved
-These are claims of `Shell.run`, which carries out every command (src/shell.stet), and of what it calls. No other code can change the image's bytes or a file. The proofs start from a parsed command and parsed layouts, so reading a command line or a layout file, page size included, is only tested.
+Most of these are claims of `Shell.run`, which carries out every command (src/shell.stet), and of what it calls. No other code can write to the image or change a file. The proofs start from a parsed command and parsed layouts, so reading a command line or a layout file, page size included, is only tested.
 
 - **Where bytes land.** A `write` or a `poke` puts byte i at the page's start plus (a + i) modulo the page size, and changes no other byte. Where a long write lands on a byte twice, the later one stays. The page size is that of the layout for the image's first byte, as the command begins. No other command but `load` changes a byte.
-- **The warning.** A write that crosses a page boundary is made only after its warning has been printed and the answer was yes. Any other valid write is made without a question. The list of changes that the warning is built from leaves out no field that the image has all of. The warning's wording is only tested, and so is reading the answer's keys at a terminal.
+- **The warning.** A write that crosses a page boundary is made only after each line of its warning has been sent for printing, and the answer was yes. Any other valid write is made without a question. The list of changes that the warning is built from leaves out no field that the image has all of. Wording and printing the warning are only tested, and so is reading the answer from the input.
 - **No overlap.** No bit belongs to two fields of one layout (src/layouts.stet). How many bytes each type takes is only tested, and so is that names are unique.
 - **Reading back.** After a `write` that didn't wrap, `read` of that name prints the value written, even if it's the version. The other fields of that layout hold what they did. How a value is spelled, when it's typed or shown, is only tested.
 - **Values.** A field's bytes stand for its value in the byte order and sign that its type gives (src/values.stet). Once it's been read from the line, a whole number, a text or a list of bytes is stored whole or refused, and is never cut down (src/notation.stet).
