@@ -4,6 +4,7 @@ import os
 import pty
 import select
 import signal
+import subprocess
 import time
 from pathlib import Path
 
@@ -12,10 +13,13 @@ ORIGINAL = bytes([1, 0, 0, 0, 0, 0, 0, 0])
 
 
 class Session:
-    def __init__(self):
+    def __init__(self, errors=None):
+        """Standard error goes to the file `errors`, if there is one."""
         Path("image").write_bytes(ORIGINAL)
         self.pid, self.terminal = pty.fork()
         if self.pid == 0:
+            if errors:
+                os.dup2(os.open(errors, os.O_WRONLY | os.O_CREAT), 2)
             os.execve(os.environ["PROGRAM"], ["eeprom", "layout", "-i", "image"], {"TERM": "xterm"})
         self.press("", "eeprom> ")
 
@@ -56,6 +60,25 @@ session.press("save\r", "saved image", "eeprom> ")
 session.press("quit\r")
 assert session.exit_code() == 0
 assert Path("image").read_bytes() == bytes([1, 5, 0, 0, 0, 0, 0, 0])
+
+# With standard error redirected, the warnings are still on the terminal that the user answers at.
+for errors in ["log", "/dev/full"]:
+    session = Session(errors)
+    session.press("write across 0xab01\r", "will wrap to 0x0000", "Write anyway?")
+    session.press("y\r", "wrapping", "eeprom> ")
+    session.press("\x04", "has unsaved changes", "eeprom> ")
+    session.press("\x04")
+    assert session.exit_code() == 0
+assert "will wrap to 0x0000" in Path("log").read_text()
+
+# A script stops if its warning can't be printed at all.
+with open("/dev/full", "w") as full:
+    result = subprocess.run(
+        [os.environ["PROGRAM"], "layout", "-i", "image"],
+        input=b"write across 0xab01\ny\nsave\n", stdout=subprocess.DEVNULL, stderr=full,
+    )
+assert result.returncode == 1
+assert Path("image").read_bytes() == ORIGINAL
 
 # A terminal that closes during a question ends the shell, which saves nothing.
 session = Session()
