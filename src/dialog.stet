@@ -11,7 +11,21 @@ import ./commands { Refusal }
 // Prints a line that may have a file's name or other outside text in it.
 pub fn say(line: Str) { Console.print(printf.replace_control_chars(line)) }
 
-pub fn complain(message: Str) { io.print_error(printf.replace_control_chars(message)) }
+// Whether the line has gone where the user is looking. That's standard error, unless they're typing
+// at a terminal that only standard output leads to, which is then where prompts are drawn.
+spec fn has_reached_user(line: Str) -> Bool {
+  is_error_watched = Terminal.is_terminal(:error) returned true
+    or Terminal.is_terminal(:input) returned false
+    or Terminal.is_terminal(:output) returned false
+  (is_error_watched and Stderr.write("{line}\n".bytes) returned :done)
+    or (Terminal.is_terminal(:output) returned true and Console.print(line) called)
+}
+
+pub fn complain(message: Str) {
+  claim if succeeds { has_reached_user(printf.replace_control_chars(message)) }
+
+  io.print_error(printf.replace_control_chars(message))
+}
 
 fn read_plain_line() -> Text? {
   line = try io.read_stdin_line(system.no_limit)
