@@ -28,4 +28,5 @@
 - Enter alone, Ctrl-C and Ctrl-D answer a question with no. In a script, an answer that isn't y, yes, n, no or blank is an error, but a no isn't.
 - `save FILE` makes that the image's file from then on. Saving asks first if the file exists under another name than the image's, or has changed since it was loaded or saved. A save to a pipe or a device is refused.
 - With unsaved changes, `load` and `quit` ask first. The end of a script is then an error, and Ctrl-D warns once and leaves if it's pressed again before another command. A signal, or closing the terminal, ends the shell without saving.
-- Warnings, questions and errors go to standard error. History isn't kept between sessions.
+- Warnings, questions and errors go to standard error. If only that is redirected from the terminal, they're shown on the terminal too. A command whose warning can't be printed is refused.
+- History isn't kept between sessions.

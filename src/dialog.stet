@@ -21,10 +21,22 @@ spec fn has_reached_user(line: Str) -> Bool {
     or (Terminal.is_terminal(:output) returned true and Console.print(line) called)
 }
 
+// Shows a warning, a question or an error, and fails if it can't.
 pub fn complain(message: Str) {
   claim if succeeds { has_reached_user(printf.replace_control_chars(message)) }
 
-  io.print_error(printf.replace_control_chars(message))
+  line = printf.replace_control_chars(message)
+  is_written = Stderr.write("{line}\n") is :done
+  if not is_script() and not Terminal.is_terminal(:error) and Terminal.is_terminal(:output) {
+    Console.print(line)
+  } else if not is_written {
+    fail Refusal { message: "can't write to standard error" }
+  }
+}
+
+// Shows why something was refused. If that fails, there's nowhere left to say so.
+pub fn report(message: Str) {
+  complain(message) catch _ {}
 }
 
 fn read_plain_line() -> Text? {
@@ -76,24 +88,29 @@ fn ask_plainly(question: Str) -> Bool {
       and result == (line.trim().lower_ascii() is "y" | "yes")
   }
 
-  io.print_error("{question} [y/N]")
+  complain("{question} [y/N]")
   answer = read_plain_line() else fail Refusal { message: "the input ended before an answer" }
   parse_answer(answer.trim().lower_ascii())
     else fail Refusal { message: "expected y or n, but got '{answer}'" }
 }
 
-// Shows the warning, and returns true only if the user then says yes.
-pub fn confirm(warning: Str, question: Str) -> Bool {
-  // Every line of the warning is shown, in order, before the question is asked.
+fn show_warning(warning: Str) {
+  // Every line is shown, in order.
   claim before complain(line) { warning.lines().get(complain.calls.size) == line }
-  claim before ask_plainly(_) { complain.calls.size == warning.lines().size }
-  claim before prompt.confirm(_, default) {
-    complain.calls.size == warning.lines().size and default == false
+  claim if succeeds {
+    complain.calls.size == warning.lines().size and complain never failed
   }
 
+  for line in warning.lines() { complain(line) }
+}
+
+// Shows the warning, and returns true only if the user then says yes.
+pub fn confirm(warning: Str, question: Str) -> Bool {
+  claim before ask_plainly(_) { show_warning(warning) returned _ }
+  claim before prompt.confirm(_, default) { show_warning(warning) returned _ and default == false }
   claim if succeeds and result { ask_plainly returned true or prompt.confirm returned true }
 
-  for line in warning.lines() { complain(line) }
+  show_warning(warning)
   if is_script() { return ask_plainly(question) }
 
   terminal.prompt(screen => with ScreenIo = screen {

@@ -63,14 +63,14 @@ fn take_command(edit shell: Shell, edit reader: CommandReader) -> Next {
 fn main() -> u8 {
   options = cli.read<Options>("eeprom") catch e { return cli.report(e) }
   var shell = start(options) catch e {
-    dialog.complain("eeprom: {e.message}")
+    dialog.report("eeprom: {e.message}")
     return 2
   }
 
   var reader = CommandReader.new()
   loop {
     next = take_command(edit shell, edit reader) catch Refusal(refusal) {
-      dialog.complain("error: {refusal.message}")
+      dialog.report("error: {refusal.message}")
 
       // The rest of a script counts on this command, and could go on to save a half-done patch.
       if dialog.is_script() { return 1 }
