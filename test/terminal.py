@@ -80,6 +80,19 @@ with open("/dev/full", "w") as full:
 assert result.returncode == 1
 assert Path("image").read_bytes() == ORIGINAL
 
+# Ctrl-C during a long dump leaves the shell running, with its unsaved changes.
+large = ORIGINAL + bytes(128 * 1024)
+Path("large").write_bytes(large)
+session = Session()
+session.press("load large\r", "loaded large", "eeprom> ")
+session.press("write first 5\r", "first: 0 -> 5", "eeprom> ")
+session.press("dump\r", "0x0010  00")
+session.press("\x03", "eeprom> ")
+session.press("save\r", "saved large", "eeprom> ")
+session.press("quit\r")
+assert session.exit_code() == 0
+assert Path("large").read_bytes() == bytes([1, 5]) + large[2:]
+
 # A terminal that closes during a question ends the shell, which saves nothing.
 session = Session()
 session.press("write first 5\r", "first: 0 -> 5", "eeprom> ")
