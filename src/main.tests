@@ -467,6 +467,31 @@ test "a dumb terminal gets plain prompts" with scenarios {
   })
 }
 
+test "wherever any terminal waits, Ctrl-C goes back to the prompt and changes nothing"
+    with scenarios {
+  term = each("xterm", "dumb")
+  (keys, wait) = each(
+    ("", "eeprom>"),
+    ("write cycles 0x40000005\r", "Write anyway? [y/N]"),
+    ("save blank\r", "Overwrite it? [y/N]"),
+    ("load blank\r", "Discard them? [y/N]"),
+    ("quit\r", "Discard them? [y/N]"),
+  )
+  with_tool(() => {
+    process = start_command("TERM={term} v2 -i board", has_terminal: true)
+    press(process, "write trim 1\r", "-3 -> 1\neeprom>")
+    press(process, keys, wait)
+
+    // Only the line editor takes Ctrl-C as a key. Any other time, the terminal sends a signal.
+    if term == "dumb" { process.signal(:int) } else { process.type_text("\u{3}") }
+    expect process.wait_for_exit(1s) is none and screen(process).ends_with("eeprom>")
+
+    press(process, "save\r", "saved board (64 bytes)\neeprom>")
+    expect read_file_bytes("board") == trimmed_board() and read_file_bytes("blank") == [0xff, 0xff]
+    expect not screen(process).contains("error")
+  })
+}
+
 type SmallPage = Int where 1 <= it <= 8
 type Slot = Int where 0 <= it <= 4
 type PokeAddress = Int where 1 <= it <= 15
