@@ -25,8 +25,9 @@
 - A decimal rounds to the nearest half, and a tie to the even one. One that would round to infinity is refused. An infinity or a NaN is written by its bits.
 - A text's length counts bytes, and it may fill its field with no zero after it. It's shown without its trailing zeros, and with `\xNN` for a byte that isn't printable ASCII.
 - A file name or a value is the rest of the line, including any `#`, and `~` isn't expanded. Only a line that starts with `#` is a comment. A paste of several lines is refused.
-- Enter alone, Ctrl-C and Ctrl-D answer a question with no. In a script, an answer that isn't y, yes, n, no or blank is an error, but a no isn't.
+- Enter alone, Ctrl-C and Ctrl-D answer a question with no, except that a dumb terminal takes Ctrl-D as an error. In a script, an answer that isn't y, yes, n, no or blank is an error, but a no isn't.
 - `save FILE` makes that the image's file from then on. Saving asks first if the file exists under another name than the image's, or has changed since it was loaded or saved. A save to a pipe or a device is refused.
-- With unsaved changes, `load` and `quit` ask first. The end of a script is then an error, and Ctrl-D warns once and leaves if it's pressed again before another command. A signal, or closing the terminal, ends the shell without saving.
+- With unsaved changes, `load` and `quit` ask first. The end of a script is then an error, and Ctrl-D warns once and leaves if it's pressed again before another command.
+- At a terminal, Ctrl-C doesn't end the shell, and doesn't stop a command that's running. Killing the shell, closing the terminal, or closing a pipe that it prints to ends it without saving.
 - Warnings, questions and errors go to standard error. If only that is redirected from the terminal, they're shown on the terminal too. A command whose warning can't be printed is refused.
 - History isn't kept between sessions.

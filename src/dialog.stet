@@ -2,7 +2,9 @@
 import io
 import printf
 import screen_io { Interrupted, ScreenIo }
+import sockets
 import system
+import tasks
 import terminal { NoTerminal }
 import extra/prompt
 import extra/term_ui as ui
@@ -39,8 +41,18 @@ pub fn report(message: Str) {
   complain(message) catch _ {}
 }
 
+// Ctrl-C gives a blank line, as it does in the editor.
+fn read_typed_line() -> List<u8>? {
+  sockets.receive_signals([:int], signals => {
+    tasks.cancel_when(() => io.read_stdin_line(system.no_limit), () => { _ = signals.next() })
+  }) catch io.Error { reason: :canceled, .. } {
+    _ = Stderr.write("\n")
+    return some([])
+  }
+}
+
 fn read_plain_line() -> Text? {
-  line = try io.read_stdin_line(system.no_limit)
+  line = try if is_script() { io.read_stdin_line(system.no_limit) } else { read_typed_line() }
   line.into_text() else fail Refusal { message: "the line isn't UTF-8" }
 }
 
@@ -66,6 +78,10 @@ pub fn CommandReader.read(edit self, complete: fn(Str) -> ui.Completions) -> Tex
     _ = Stderr.write(label)
     return read_plain_line()
   }
+
+  // Keep Ctrl-C a key until the next prompt. As a signal, it would end the shell if it came just as
+  // that prompt opened, even though main ignores it.
+  _ = Terminal.set_input_mode(:no_echo)
 
   match typed {
     :text(line) => line

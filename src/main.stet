@@ -3,6 +3,7 @@
 // Reads the layout files, and then takes commands until the input ends.
 import cli
 import io
+import sockets
 import ./catalog { Catalog }
 import ./commands { Refusal }
 import ./dialog { CommandReader }
@@ -60,13 +61,8 @@ fn take_command(edit shell: Shell, edit reader: CommandReader) -> Next {
   shell.run(command)
 }
 
-fn main() -> u8 {
-  options = cli.read<Options>("eeprom") catch e { return cli.report(e) }
-  var shell = start(options) catch e {
-    dialog.report("eeprom: {e.message}")
-    return 2
-  }
-
+// Returns the exit code.
+fn take_commands(edit shell: Shell) -> u8 {
   var reader = CommandReader.new()
   loop {
     next = take_command(edit shell, edit reader) catch Refusal(refusal) {
@@ -79,4 +75,17 @@ fn main() -> u8 {
 
     if next == :leave { return 0 }
   }
+}
+
+fn main() -> u8 {
+  options = cli.read<Options>("eeprom") catch e { return cli.report(e) }
+  var shell = start(options) catch e {
+    dialog.report("eeprom: {e.message}")
+    return 2
+  }
+
+  if dialog.is_script() { return take_commands(edit shell) }
+
+  // Without the line editor, Ctrl-C is a signal, which would end the shell with unsaved changes.
+  sockets.ignore_signals([:int], () => take_commands(edit shell))
 }

@@ -13,14 +13,14 @@ ORIGINAL = bytes([1, 0, 0, 0, 0, 0, 0, 0])
 
 
 class Session:
-    def __init__(self, errors=None):
+    def __init__(self, errors=None, term="xterm"):
         """Standard error goes to the file `errors`, if there is one."""
         Path("image").write_bytes(ORIGINAL)
         self.pid, self.terminal = pty.fork()
         if self.pid == 0:
             if errors:
                 os.dup2(os.open(errors, os.O_WRONLY | os.O_CREAT), 2)
-            os.execve(os.environ["PROGRAM"], ["eeprom", "layout", "-i", "image"], {"TERM": "xterm"})
+            os.execve(os.environ["PROGRAM"], ["eeprom", "layout", "-i", "image"], {"TERM": term})
         self.press("", "eeprom> ")
 
     def press(self, keys, *expected):
@@ -82,16 +82,26 @@ assert Path("image").read_bytes() == ORIGINAL
 
 # Ctrl-C during a long dump leaves the shell running, with its unsaved changes.
 large = ORIGINAL + bytes(128 * 1024)
-Path("large").write_bytes(large)
+for term in ["xterm", "dumb"]:
+    Path("large").write_bytes(large)
+    session = Session(term=term)
+    session.press("load large\r", "loaded large", "eeprom> ")
+    session.press("write first 5\r", "first: 0 -> 5", "eeprom> ")
+    session.press("dump\r", "0x0010  00")
+    session.press("\x03", "eeprom> ")
+    session.press("save\r", "saved large", "eeprom> ")
+    session.press("quit\r")
+    assert session.exit_code() == 0
+    assert Path("large").read_bytes() == bytes([1, 5]) + large[2:]
+
+# So does holding it down, while one prompt closes and the next opens.
 session = Session()
-session.press("load large\r", "loaded large", "eeprom> ")
 session.press("write first 5\r", "first: 0 -> 5", "eeprom> ")
-session.press("dump\r", "0x0010  00")
-session.press("\x03", "eeprom> ")
-session.press("save\r", "saved large", "eeprom> ")
+for _ in range(500):
+    session.press("\x03", "^C")
+session.press("save\r", "saved image", "eeprom> ")
 session.press("quit\r")
 assert session.exit_code() == 0
-assert Path("large").read_bytes() == bytes([1, 5]) + large[2:]
 
 # A terminal that closes during a question ends the shell, which saves nothing.
 session = Session()
