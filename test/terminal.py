@@ -50,12 +50,16 @@ session.press("quit\r")
 assert session.exit_code() == 0
 assert Path("image").read_bytes() == bytes([1, 0, 0, 0xAB, 0, 0, 0, 0])
 
-# A save to a pipe or a device is refused at once, so the changes can still be saved elsewhere.
+# A pipe, a device or a huge file is refused at once, so the changes can still be saved elsewhere.
 os.mkfifo("pipe")
+with open("huge", "wb") as huge:
+    huge.truncate(1024**3)  # This takes no room on the disk.
 session = Session()
 session.press("write first 5\r", "first: 0 -> 5", "eeprom> ")
-for name in ["pipe", "/dev/null", "/dev/zero"]:
+for name in ["huge", "pipe", "/dev/null", "/dev/zero", "/dev/tty"]:
     session.press(f"save {name}\r", f"can't save {name}: ", "eeprom> ")
+    session.press(f"load {name}\r", "Discard them?")
+    session.press("y\r", f"can't load {name}: ", "eeprom> ")
 session.press("save\r", "saved image", "eeprom> ")
 session.press("quit\r")
 assert session.exit_code() == 0
