@@ -1,5 +1,6 @@
 // The terms that the shell's claims are stated in. They look things up for themselves, and don't
 // call the shell's helpers, so that a slip in one of those can't change what's claimed.
+import io
 import ./access
 import ./catalog { Catalog }
 import ./commands { Command }
@@ -75,4 +76,11 @@ pub spec fn reads_back(name: Str, text: Str, catalog: Catalog, was: Memory, now:
 pub spec fn is_harmless(destination: Destination, image: Image) -> Bool {
   contents = destination.seen.bytes else return true
   destination.file_name == image.file_name and contents == image.saved
+}
+
+// Whether the read stops within 64 MiB, and is of something just seen not to be a pipe or a device.
+pub spec fn is_bounded_read(path: Path, max_bytes: Int) -> Bool {
+  max_bytes <= 64 * 1024 * 1024
+    and last io.stat(path) returned found
+    and found?.kind is not some(:pipe | :socket | :char_device | :block_device)
 }

@@ -1,4 +1,5 @@
 // Carries out the shell's commands.
+import file_changes
 import io
 import extra/term_ui as ui
 import ./access
@@ -228,6 +229,11 @@ pub fn Shell.run(edit self, command: Command) -> Next {
       and destination.file_name == (chosen_name else image.file_name)
       and (rules.is_harmless(destination, image) or last dialog.confirm returned true)
   }
+
+  // No command can hang on a file, or fill memory with one, and so cost the user their changes.
+  claim before io.read(path, max_bytes) { rules.is_bounded_read(path, max_bytes) }
+  claim before file_changes.snapshot(path, max_bytes) { rules.is_bounded_read(path, max_bytes) }
+  claim never uses files except [io.stat, io.read, file_changes.snapshot, Image.save]
 
   // Changes only count as saved once they are, and a save that isn't made was declined or refused.
   claim if old @image is some(was) and command is not :load(_) {
