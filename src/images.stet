@@ -18,6 +18,18 @@ pub data EmptyImage { file_name: Text }
 // Whoever types at the shell is its operator, and may name any file.
 fn path_of(file_name: Str) -> Path { system.any_path(file_name) }
 
+// This is far more than any EEPROM holds, so a larger file was named by mistake.
+const max_file_size = 64 * 1024 * 1024
+
+// Reading a pipe or a device may never end. The only way out of that would be to kill the shell,
+// with its unsaved changes.
+pub fn refuse_pipe_or_device(file_name: Str) {
+  path = path_of(file_name)
+  if io.stat(path)?.kind is some(:pipe | :socket | :char_device | :block_device) {
+    fail io.error(path, :not_file)
+  }
+}
+
 pub fn Image.load(file_name: Str) -> Image {
   claim if succeeds {
     result.file_name == file_name
@@ -27,7 +39,7 @@ pub fn Image.load(file_name: Str) -> Image {
       }
   }
 
-  memory = io.read(path_of(file_name))
+  memory = io.read(path_of(file_name), max_file_size)
   if memory.is_empty() { fail EmptyImage { file_name } }
   Image { file_name, memory, saved: memory }
 }
@@ -55,14 +67,8 @@ pub fn Destination.inspect(file_name: Str) -> Destination {
     }
   }
 
-  // A pipe or a device can't be replaced, and reading one may never end. The only way out of that
-  // would be to kill the shell, with its unsaved changes.
-  path = path_of(file_name)
-  if io.stat(path)?.kind is some(:pipe | :socket | :char_device | :block_device) {
-    fail io.error(path, :not_file)
-  }
-
-  Destination { file_name, seen: file_changes.snapshot(path) }
+  refuse_pipe_or_device(file_name)
+  Destination { file_name, seen: file_changes.snapshot(path_of(file_name), max_file_size) }
 }
 
 // What a save could destroy that the user may not expect it to.

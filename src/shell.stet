@@ -56,10 +56,13 @@ fn Shell.field(self, name: Str) -> Field {
   field
 }
 
+fn cannot_load(cause: io.Error) -> Refusal { Refusal { message: "can't load {cause.unquoted()}" } }
+
+// This reads a pipe too, as in `--image <(xxd -r dump)`, but the command doesn't.
 pub fn Shell.load(edit self, file_name: Str) {
   image = Image.load(file_name) catch e {
     fail match e {
-      io.Error(cause) => Refusal { message: "can't load {cause.unquoted()}" }
+      io.Error(cause) => cannot_load(cause)
       images.EmptyImage(_) => Refusal { message: "can't load {file_name}: it's empty" }
     }
   }
@@ -264,7 +267,10 @@ pub fn Shell.run(edit self, command: Command) -> Next {
 
   @has_input_ended = false
   match command {
-    :load(file_name) => if @may_discard() { @load(file_name) }
+    :load(file_name) => if @may_discard() {
+      images.refuse_pipe_or_device(file_name) catch e { fail cannot_load(e) }
+      @load(file_name)
+    }
     :fields => Console.print(reports.field_table(@layout(), @loaded().memory))
     :read(name) => @show_field(name)
     :write(name, text) => @write_field(name, text)

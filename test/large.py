@@ -46,3 +46,14 @@ assert result.returncode == 0, result.stderr[-500:]
 assert Path("image").read_bytes() == memory
 assert result.stdout.count(" f16le ") == len(addresses)
 assert result.stdout.endswith(f"(0x{memory[1000]:02x}{memory[999]:02x})\n")
+
+# The largest image can be piped in, saved, loaded and saved over, but one more byte is refused.
+largest = b"\x01" + bytes(64 * 1024 * 1024 - 1)
+for image, exit_code in [(largest, 0), (largest + b"\0", 2)]:
+    Path("source").write_bytes(image)
+    result = subprocess.run(
+        ["bash", "-c", '"$PROGRAM" layout --image <(cat source)'],
+        input="save copy\nload copy\nwrite h1 1\nsave", capture_output=True, text=True, timeout=120,
+    )
+    assert result.returncode == exit_code, result.stderr
+assert Path("copy").read_bytes() == b"\x01\x00\x3c" + largest[3:]
