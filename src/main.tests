@@ -457,6 +457,18 @@ test "at a terminal, Ctrl-D warns again after another command, or a failed save"
   })
 }
 
+test "at a terminal, Ctrl-D warns again after a mistyped command, or any other line"
+    with scenarios {
+  keys = each("sve\r", "write gain\r", "# a comment\r", "\r", "save\u{3}")
+  with_tool(() => {
+    process = start_command("v2 -i board", has_terminal: true)
+    press(process, "write trim 1\r\u{4}", "end with save or quit\neeprom>")
+    process.type_text("{keys}\u{4}")
+    expect process.wait_for_exit(1s) is none
+    expect screen(process).count("end with save or quit") == 2
+  })
+}
+
 test "a dumb terminal gets plain prompts" with scenarios {
   with_tool(() => {
     process = start_command("TERM=dumb v2 -i board", has_terminal: true)
