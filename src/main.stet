@@ -52,6 +52,15 @@ fn start(options: Options) -> Shell {
 }
 
 fn take_command(edit shell: Shell, edit reader: CommandReader) -> Next {
+  // Unless a command leaves, unsaved changes are only left when the input ends twice in a row.
+  claim shell.has_input_ended == (CommandReader.read returned none)
+  claim if succeeds and result == :leave and Shell.run never returned :leave {
+    CommandReader.read returned none
+      and if shell.image is some(image) and image.memory != image.saved {
+        old shell.has_input_ended
+      }
+  }
+
   line = reader.read(text => shell.complete(text)) else {
     shell.end_input()
     return :leave

@@ -14,7 +14,11 @@ import ./reports
 import ./rules
 
 // `has_input_ended` is true from the end of the input until the next command.
-pub type Shell { catalog: Catalog, image: Image? = none, has_input_ended: Bool = false }
+pub type Shell {
+  catalog: Catalog,
+  pub readonly image: Image? = none,
+  pub readonly has_input_ended: Bool = false,
+}
 
 pub type Next = carry_on | leave
 
