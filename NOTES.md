@@ -29,7 +29,7 @@
 - Enter alone, Ctrl-C and Ctrl-D answer a question with no, except that a dumb terminal takes Ctrl-D as an error. In a script, an answer that isn't y, yes, n, no or blank is an error, but a no isn't.
 - `save FILE` makes that the image's file from then on. Saving asks first if the file exists under another name than the image's, or has changed since it was loaded or saved.
 - `load` and `save` refuse a pipe, a device, or a file of more than 64 MiB. `--image` has the same limit, but may be a pipe.
-- With unsaved changes, `load` and `quit` ask first. The end of a script is then an error, and Ctrl-D warns once and leaves if it's pressed again before another command.
+- With unsaved changes, `load` and `quit` ask first. The end of a script is then an error, and Ctrl-D warns once and leaves if it's pressed again before any other line.
 - At a terminal, Ctrl-C doesn't end the shell, and doesn't stop a command that's running. Killing the shell, closing the terminal, or closing a pipe that it prints to ends it without saving.
 - Warnings, questions and errors go to standard error. If only that is redirected from the terminal, they're shown on the terminal too. A command whose warning can't be printed is refused.
 - History isn't kept between sessions.

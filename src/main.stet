@@ -51,18 +51,23 @@ fn start(options: Options) -> Shell {
   shell
 }
 
-fn take_command(edit shell: Shell, edit reader: CommandReader) -> Next {
+// `has_input_ended` says whether the latest read found the end of the input.
+fn take_command(edit shell: Shell, edit reader: CommandReader, edit has_input_ended: Bool) -> Next {
+  claim has_input_ended == (CommandReader.read returned none)
+
   // Unless a command leaves, unsaved changes are only left when the input ends twice in a row.
-  claim shell.has_input_ended == (CommandReader.read returned none)
-  claim if succeeds and result == :leave and Shell.run never returned :leave {
-    CommandReader.read returned none
-      and if shell.image is some(image) and image.memory != image.saved {
-        old shell.has_input_ended
-      }
+  claim if succeeds and result == :leave and Shell.run never returned :leave { has_input_ended }
+  claim if has_input_ended {
+    shell.image == old shell.image
+      and fails
+        == (not old has_input_ended and shell.image is some(image) and image.memory != image.saved)
   }
 
+  is_repeat = replace(edit has_input_ended, false)
   line = reader.read(text => shell.complete(text)) else {
-    shell.end_input()
+    // This only refuses once, since input that has ended for good can't answer a question.
+    has_input_ended = true
+    if not is_repeat { shell.refuse_if_unsaved() }
     return :leave
   }
 
@@ -72,9 +77,9 @@ fn take_command(edit shell: Shell, edit reader: CommandReader) -> Next {
 
 // Returns the exit code.
 fn take_commands(edit shell: Shell) -> u8 {
-  var reader = CommandReader.new()
+  var reader = CommandReader.new(), has_input_ended = false
   loop {
-    next = take_command(edit shell, edit reader) catch Refusal(refusal) {
+    next = take_command(edit shell, edit reader, edit has_input_ended) catch Refusal(refusal) {
       dialog.report("error: {refusal.message}")
 
       // The rest of a script counts on this command, and could go on to save a half-done patch.

@@ -13,12 +13,7 @@ import ./pages { Write }
 import ./reports
 import ./rules
 
-// `has_input_ended` is true from the end of the input until the next command.
-pub type Shell {
-  catalog: Catalog,
-  pub readonly image: Image? = none,
-  pub readonly has_input_ended: Bool = false,
-}
+pub type Shell { catalog: Catalog, pub readonly image: Image? = none }
 
 pub type Next = carry_on | leave
 
@@ -185,15 +180,8 @@ fn Shell.may_discard(self) -> Bool {
     or dialog.confirm("warning: {image.file_name} has unsaved changes.", "Discard them?")
 }
 
-// Refuses to drop unsaved changes, but only once in a row, since input that has ended for good
-// can't answer a question.
-pub fn Shell.end_input(edit self) {
-  claim fails
-    == (not old @has_input_ended and @image is some(image) and image.memory != image.saved)
-  claim @image == old @image
-
-  is_repeat = replace(edit @has_input_ended, true)
-  if @image is some(image) and image.has_unsaved_changes() and not is_repeat {
+pub fn Shell.refuse_if_unsaved(self) {
+  if @image is some(image) and image.has_unsaved_changes() {
     fail Refusal { message: "{image.file_name} has unsaved changes; end with save or quit" }
   }
 }
@@ -266,10 +254,6 @@ pub fn Shell.run(edit self, command: Command) -> Next {
   // A command that's refused changes nothing.
   claim if fails { @image == old @image }
 
-  // The end of the input has to warn again.
-  claim not @has_input_ended
-
-  @has_input_ended = false
   match command {
     :load(file_name) => if @may_discard() {
       images.refuse_pipe_or_device(file_name) catch e { fail cannot_load(e) }
