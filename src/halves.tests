@@ -13,6 +13,7 @@ test bits_of {
   "65519.999"               => 0x7bff
   "0e9223372036854775807"   => 0x0000
   "1e-9223372036854775808"  => 0x0000
+  "1e-99999999999999999999" => 0x0000
   "1.000488281250000000001" => 0x3c01  // By way of an F64, this would be a tie, and give 0x3c00.
 }
 
