@@ -26,6 +26,18 @@ test "a number that would round to infinity is refused" {
   expect parse(each("65520", "-65520", "99999.9", "1e5", "1e9223372036854775807")) fails :too_large
 }
 
+test "an exponent may have any number of digits" {
+  digits = each("1", "9").repeat(each(3..45))
+  (sign, zero) = each(("", u16(0)), ("-", u16(0x8000)))
+  expect parse("{sign}1.5e-{digits}") == Nearest { value: F16.from_bits(zero), is_exact: false }
+  expect parse("{sign}0.0e{digits}") == Nearest { value: F16.from_bits(zero), is_exact: true }
+  expect parse("{sign}0.01e+{digits}") fails :too_large
+  expect parse("{sign}15e-{"0".repeat(digits.size)}1") == parse("{sign}1.5")
+  for mistyped in ["{digits}x", "-+{digits}", "{digits}.0"] {
+    expect parse("0e{mistyped}") fails :not_a_number
+  }
+}
+
 fn shown(bits: u16) -> Text { show(F16.from_bits(bits)) }
 
 test shown {
