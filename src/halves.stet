@@ -23,10 +23,18 @@ fn power(base: Int, exponent: Int) -> i128 {
   product
 }
 
+// No text has enough digits to make up for an exponent at Int's limit, so that stands in for one
+// that's beyond it.
+fn parse_exponent(text: Str) -> Int? {
+  digits = text.strip_prefix("-") else text.trim_prefix("+")
+  if digits.is_empty() or not digits.bytes.all(digit => digit.is_digit()) { return none }
+  text.to_int() else if text.starts_with("-") { Int.min_value() } else { Int.max_value() }
+}
+
 fn parse_magnitude(text: Str) -> Magnitude {
   lowered = text.lower_ascii()
   (mantissa, exponent_text) = lowered.cut('e')
-  exponent = (exponent_text else "0").to_int() else fail Problem.not_a_number
+  exponent = parse_exponent(exponent_text else "0") else fail Problem.not_a_number
   (whole, fraction) = mantissa.cut('.')
   digits = concat([whole, fraction else ""])
   if digits.is_empty() or not digits.all(digit => digit.is_digit()) { fail Problem.not_a_number }
