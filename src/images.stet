@@ -35,7 +35,7 @@ pub fn Image.load(file_name: Str) -> Image {
     result.file_name == file_name
       and result.saved == result.memory
       and any io.read(path, _) returned bytes {
-        path == path_of(file_name) and bytes == result.memory
+        path == system.any_path(file_name) and bytes == result.memory
       }
   }
 
@@ -63,7 +63,7 @@ pub type Destination { pub readonly file_name: Text, pub readonly seen: Snapshot
 pub fn Destination.inspect(file_name: Str) -> Destination {
   claim if succeeds {
     result.file_name == file_name and any file_changes.snapshot(path, _) returned seen {
-      path == path_of(file_name) and seen.bytes == result.seen.bytes
+      path == system.any_path(file_name) and seen.bytes == result.seen.bytes
     }
   }
 
@@ -92,11 +92,12 @@ pub fn Image.save(edit self, destination: Destination) {
   // The whole image goes to the file that was inspected, and only then counts as saved.
   claim before Snapshot.replace_if_unchanged(seen, path, bytes) {
     seen.bytes == destination.seen.bytes
-      and path == path_of(destination.file_name)
+      and path == system.any_path(destination.file_name)
       and bytes == old @memory
   }
 
   claim if succeeds { Snapshot.replace_if_unchanged returned _ }
+  claim never uses files except [Snapshot.replace_if_unchanged]
 
   destination.seen.replace_if_unchanged(path_of(destination.file_name), @memory)
   @file_name = destination.file_name

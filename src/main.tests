@@ -323,6 +323,15 @@ test "only save changes a file, and saving elsewhere leaves the original" with s
   })
 }
 
+test "a file's name is taken just as it's typed" with scenarios {
+  name = each("Board", "board #7.BIN", "\"board\"", "~", "-", "é")
+  with_tool(() => {
+    result = on_board("write trim 1\nsave {name}\nload board\nload {name}\nread trim")
+    expect result.stderr == "" and result.stdout.ends_with("trim = 1\n")
+    expect read_file_bytes(name) == trimmed_board() and read_file_bytes("board") == board
+  })
+}
+
 test "another file is only overwritten after a yes, even if it's a copy" with scenarios {
   with_tool(() => {
     write_file("backup", board)
