@@ -125,6 +125,9 @@ pub fn confirm(warning: Str, question: Str) -> Bool {
   claim before ask_plainly(_) { show_warning(warning) returned _ }
   claim before prompt.confirm(_, default) { show_warning(warning) returned _ and default == false }
   claim if succeeds and result { ask_plainly returned true or prompt.confirm returned true }
+  claim if succeeds and not result {
+    ask_plainly never returned true and prompt.confirm never returned true
+  }
 
   show_warning(warning)
   if is_script() { return ask_plainly(question) }

@@ -77,6 +77,9 @@ fn take_command(edit shell: Shell, edit reader: CommandReader, edit has_input_en
 
 // Returns the exit code.
 fn take_commands(edit shell: Shell) -> u8 {
+  // Nothing here can drop the image by starting over.
+  claim never uses Shell.new
+
   var reader = CommandReader.new(), has_input_ended = false
   loop {
     next = take_command(edit shell, edit reader, edit has_input_ended) catch Refusal(refusal) {

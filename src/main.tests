@@ -441,6 +441,20 @@ test "at a terminal, only a yes lets a write wrap" with scenarios {
   })
 }
 
+test "at a terminal, a yes overwrites a file or discards changes" with scenarios {
+  with_tool(() => {
+    process = start_command("v2 -i board", has_terminal: true)
+    press(process, "write trim 1\rsave blank\r", "blank already exists.\nOverwrite it? [y/N]")
+    press(process, "y\r", "saved blank (64 bytes)\neeprom>")
+    press(process, "write trim 2\rload board\r", "blank has unsaved changes.\nDiscard them? [y/N]")
+    press(process, "y\rread trim\r", "trim = -3\neeprom>")
+    press(process, "write trim 3\rquit\r", "board has unsaved changes.\nDiscard them? [y/N]")
+    process.type_text("y\r")
+    expect process.wait_for_exit(1s) == 0
+    expect read_file_bytes("blank") == trimmed_board() and read_file_bytes("board") == board
+  })
+}
+
 test "at a terminal, the names that complete follow the version" with scenarios {
   with_tool(() => {
     process = start_command("v1 v2 -i board", has_terminal: true)
