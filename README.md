@@ -64,15 +64,15 @@ There's one file for each version. It gives the version, the page size, and a li
 | `bytes LENGTH` | `02 00 5e 10 0a 07` |
 
 ## What's proved
-Most of these are claims of `Shell.run`, which carries out every command (src/shell.stet), and of what it calls. No other code can write to the image or change a file. The proofs start from a parsed command and parsed layouts, so reading a command line or a layout file, page size included, is only tested.
+Most of these are claims of `Shell.run`, which carries out every command (src/shell.stet), and of what it calls. No other code calls the image's one write method, or changes a file. The proofs start from a parsed command and parsed layouts, so reading a command line or a layout file, page size included, is only tested.
 
 - **Where bytes land.** A `write` or a `poke` puts byte i at the page's start plus (a + i) modulo the page size, and changes no other byte. Where a long write lands on a byte twice, the later one stays. The page size is that of the layout for the image's first byte, as the command begins. No other command but `load` changes a byte.
-- **The warning.** A write that crosses a page boundary is made only after each line of its warning has been sent for printing, and the answer was yes. Any other valid write is made without a question. The list of changes that the warning is built from leaves out no field that the image has all of. Wording and printing the warning are only tested, and so is reading the answer from the input.
+- **The warning.** A write that crosses a page boundary is made only after each line of its warning has been printed, and the answer was yes. Printed means written to standard error without a failure, or sent to standard output if that alone leads to the terminal that you type at (src/dialog.stet). Any other valid write is made without a question. The list of changes that the warning is built from leaves out no field that the image has all of. That it lists nothing else is only tested, and so are the warning's words, and reading the answer from the input.
 - **No overlap.** No bit belongs to two fields of one layout (src/layouts.stet). How many bytes each type takes is only tested, and so is that names are unique.
 - **Reading back.** After a `write` that didn't wrap, `read` of that name prints the value written, even if it's the version. The other fields of that layout hold what they did. How a value is spelled, when it's typed or shown, is only tested.
 - **Values.** A field's bytes stand for its value in the byte order and sign that its type gives (src/values.stet). Once it's been read from the line, a whole number, a text or a list of bytes is stored whole or refused, and is never cut down (src/notation.stet).
-- **Files.** `load` gives the bytes that were read from the named file. Only `save` changes a file, and it hands the whole image to the library's safe replace. That takes a yes, unless the file was missing, or was the image's own and unchanged. What a crash or a second shell does to a save is only tested.
-- **Unsaved changes.** `load` and `quit` only drop them after a yes, and the end of the input is refused the first time. That the shell then stays, or that a script exits with 1, is only tested, as are the words of the warnings about files and unsaved changes.
+- **Files.** `load` gives the bytes that were read from the named file. Only `save` changes a file, and all it does is hand the whole image to the library's safe replace. That takes a yes, unless the file was missing, or was the image's own and unchanged. A `load`, and the look at what a `save` would overwrite, read no more than 64 MiB, and never what was just seen to be a pipe or a device. What a crash or a second shell does to a save is only tested.
+- **Unsaved changes.** `load` and `quit` only drop them after a yes, and the end of the input is refused unless it comes twice in a row (src/main.stet). That the shell then stays, or that a script exits with 1, is only tested, as are Ctrl-C and the words of the warnings about files and unsaved changes.
 - **Refusals.** A command that's refused leaves the image in the shell as it was.
 
 ## What's checked at run time, or only tested
@@ -80,4 +80,4 @@ Most of these are claims of `Shell.run`, which carries out every command (src/sh
 - Half-precision decimals are tested on every finite value, and on both sides of every midpoint.
 - Saving is tested against kills, power cuts, failing disks and a second shell.
 - Generated sessions are compared with a model of the specification, in every line that's printed and every file that's saved (src/model_session.tests). Each has three random layouts, with fields of every type and pages of 1 to 256 bytes, and switches among them by loads and writes. At a terminal, they include refused commands.
-- Completion and `dump` are tested on examples. Scripts try the built program at a real terminal, and on a 512 KB image with 262,000 fields.
+- Completion and `dump` are tested on examples. Scripts try the built program at a real terminal, with standard error redirected or full, on a 512 KB image with 262,000 fields, and on one of 64 MiB.
