@@ -225,7 +225,7 @@ pub fn Shell.run(edit self, command: Command) -> Next {
       and (rules.is_harmless(destination, image) or last dialog.confirm returned true)
   }
 
-  // No command can hang on a file, or fill memory with one, and so cost the user their changes.
+  // Naming a pipe, a device or a huge file can't hang the shell or fill its memory.
   claim before io.read(path, max_bytes) { rules.is_bounded_read(path, max_bytes) }
   claim before file_changes.snapshot(path, max_bytes) { rules.is_bounded_read(path, max_bytes) }
   claim never uses files except [io.stat, io.read, file_changes.snapshot, Image.save]
