@@ -158,7 +158,7 @@ test "a write that wraps is only made after a warning and a yes" with scenarios 
     expect accepted.stdout.ends_with("gain = 2 (0x4000)\ncycles = 5\n")
 
     write_file("board", board)
-    for answer in ["n", ""] {
+    for answer in ["n", "no"] {
       expect on_board("{write}{answer}\nread gain") == CommandResult {
         stdout: "nothing was written\ngain = 1.5 (0x3e00)\n",
         stderr: cycles_warning,
@@ -167,6 +167,7 @@ test "a write that wraps is only made after a warning and a yes" with scenarios 
 
     for (rest, message) in [
       ("read gain", "expected y or n, but got 'read gain'"),
+      ("\nread gain", "expected y or n, but got a blank line"),
       ("", "the input ended before an answer"),
     ] {
       expect on_board("{write}{rest}")
@@ -373,6 +374,63 @@ test "unsaved changes aren't dropped without a warning" with scenarios {
   })
 }
 
+const blank_error = "error: expected y or n, but got a blank line\n"
+
+test "a blank line stops a script before it patches or overwrites the wrong file" with scenarios {
+  (command, question) = each(
+    ("load other", "warning: board has unsaved changes.\nDiscard them? [y/N]\n"),
+    ("save other", "warning: other already exists.\nOverwrite it? [y/N]\n"),
+  )
+  with_tool(() => {
+    write_file("other", board)
+    expect on_board("write trim 1\n{command}\n\nwrite gain 2\nsave\n") == CommandResult {
+      exit_code: 1,
+      stdout: "wrote 1 byte at 0x000d\n  trim: -3 -> 1\n",
+      stderr: "{question}{blank_error}",
+    }
+
+    expect read_file_bytes("board") == board and read_file_bytes("other") == board
+  })
+}
+
+test "a line of white space stops a script before it saves without a write" with scenarios {
+  with_tool(() => {
+    result = on_board("write cycles 88\r\n  \r\nsave out\r\n")
+    expect result.exit_code == 1 and result.stdout == ""
+    expect result.stderr.starts_with("warning: writing 4 bytes at 0x001e runs past the end")
+    expect result.stderr.ends_with("Write anyway? [y/N]\n{blank_error}")
+    expect read_file_bytes("out") is none
+  })
+}
+
+test "a script that stops at a blank line keeps what it had saved" with scenarios {
+  with_tool(() => {
+    result = on_board("write trim 1\nsave first\nwrite trim 2\nquit\n\nsave\n")
+    expect result.exit_code == 1 and result.stderr.ends_with("Discard them? [y/N]\n{blank_error}")
+    expect read_file_bytes("first") == trimmed_board() and read_file_bytes("board") == board
+  })
+}
+
+test "a blank line stops a script that's asked about a file that has changed" with scenarios {
+  with_tool(() => {
+    process = start_command("v2 -i board")
+    expect becomes_true(1s, () => process.stdout() == loaded)
+    write_file("board", "theirs")
+    process.type_text("save\n\nsave\ny\n")
+    expect process.wait_for_exit(1s) == 1 and process.stdout() == loaded
+    expect process.stderr().ends_with("Overwrite it? [y/N]\n{blank_error}")
+    expect read_file_bytes("board") == "theirs".bytes
+  })
+}
+
+test "a script carries on after a no, and skips blank lines between commands" with scenarios {
+  with_tool(() => {
+    result = on_board("write cycles 88\nn\n\nwrite trim 1\n\nsave out\n")
+    expect result.exit_code == 0 and result.stdout.starts_with("nothing was written\n")
+    expect read_file_bytes("out") == trimmed_board()
+  })
+}
+
 test "whatever fails, the file is the old image or the new one" with scenarios {
   with_tool(() => check_all_or_nothing("v2 -i board", input: "write trim 1\nwrite gain 2\nsave"))
 }
@@ -438,6 +496,17 @@ test "at a terminal, only a yes lets a write wrap" with scenarios {
     process.type_text("\u{4}")
     expect process.wait_for_exit(1s) == 0
     expect read_file_bytes("board") == board
+  })
+}
+
+test "at any terminal, Enter alone answers no" with scenarios {
+  term = each("xterm", "dumb")
+  with_tool(() => {
+    process = start_command("TERM={term} v2 -i board", has_terminal: true)
+    press(process, "write cycles 88\r", "Write anyway? [y/N]")
+    press(process, "\r", "nothing was written\neeprom>")
+    press(process, "read cycles\r", "cycles = 87 (0x57)\neeprom>")
+    expect not screen(process).contains("error")
   })
 }
 
