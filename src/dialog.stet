@@ -129,6 +129,13 @@ pub fn confirm(warning: Str, question: Str) -> Bool {
     ask_plainly never returned true and prompt.confirm never returned true
   }
 
+  // A script only gets an answer by spelling it out, on the one line after the question.
+  claim if succeeds and Terminal.is_terminal(:input) never returned true {
+    read_plain_line.calls.size == 1
+      and last read_plain_line returned some(line)
+      and line.trim().lower_ascii() is "y" | "yes" | "n" | "no"
+  }
+
   show_warning(warning)
   if is_script() { return ask_plainly(question) }
 

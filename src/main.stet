@@ -26,6 +26,9 @@ claim never uses images.Image.apply except [Shell.run]
 claim never uses files except [files.read, Shell.run]
 claim never uses images.Image.load except [start, Shell.run]
 
+// Every question goes through `dialog.confirm`, so its claims say what counts as an answer.
+claim never uses Stdin except [CommandReader.read, dialog.confirm]
+
 fn read_catalog(files: [cli.File]) -> Catalog {
   var catalog = Catalog.new()
   for file in files {
@@ -80,8 +83,20 @@ fn take_commands(edit shell: Shell) -> u8 {
   // Nothing here can drop the image by starting over.
   claim never uses Shell.new
 
+  // A script reads nothing more after a question that it didn't answer, and exits with 1. So does
+  // main if this fails, as when the input can't be read.
+  claim before CommandReader.read(_, _) {
+    dialog.confirm never failed or Terminal.is_terminal(:input) returned true
+  }
+
+  claim if dialog.confirm failed and Terminal.is_terminal(:input) never returned true {
+    fails or result == 1
+  }
+
   var reader = CommandReader.new(), has_input_ended = false
   loop {
+    invariant dialog.confirm never failed or Terminal.is_terminal(:input) returned true
+
     next = take_command(edit shell, edit reader, edit has_input_ended) catch Refusal(refusal) {
       dialog.report("error: {refusal.message}")
 

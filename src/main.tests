@@ -653,20 +653,21 @@ test "a session matches a model of the specification" (page: SmallPage, edits: E
 }
 
 // Gives the scene a session that's been played out, on a machine with the files that it began with.
-// Afterward, every file has to hold what the model's does.
-fn with_session(seed: u64, makes_mistakes: Bool, scene: fn(Session)) {
+// Afterward, every file has to hold what the model's does, or be missing if the model's is.
+fn with_session(seed: u64, makes_mistakes: Bool, scene: fn(edit Session)) {
   var session = Session(seed, makes_mistakes)
   with_tool(() => {
     for name, contents in session.files { write_file(name, contents) }
     session.play(40)
-    scene(session)
-    for name, contents in session.files { expect read_file_bytes(name) == contents }
+    names = session.files.keys()
+    scene(edit session)
+    for name in names { expect read_file_bytes(name) == session.files.get(name) }
   })
 }
 
 test "a script over three random layouts says and saves what the model does" (seed: u64)
     with scenarios {
-  with_session(seed, makes_mistakes: false, session => {
+  with_session(seed, makes_mistakes: false, (edit session) => {
     result = run_command("v1 v2 v3", input: session.text([:command, :answer]))
     expect result.stdout.lines() == session.text([:output]).lines()
     expect result.stderr.lines() == session.text([:error]).lines()
@@ -674,8 +675,19 @@ test "a script over three random layouts says and saves what the model does" (se
   })
 }
 
+test "a script stops at any question that it doesn't answer, and saves no more" (seed: u64)
+    with scenarios {
+  with_session(seed, makes_mistakes: false, (edit session) => {
+    exit_code = session.miss_an_answer()
+    result = run_command("v1 v2 v3", input: session.text([:command, :answer]))
+    expect result.exit_code == exit_code
+    expect result.stdout.lines() == session.text([:output]).lines()
+    expect result.stderr.lines() == session.text([:error]).lines()
+  })
+}
+
 test "at a terminal, refused commands along the way change nothing" (seed: u64) with scenarios {
-  with_session(seed, makes_mistakes: true, session => {
+  with_session(seed, makes_mistakes: true, (edit session) => {
     process = start_command("TERM=dumb v1 v2 v3", has_terminal: true)
     process.type_text("{session.text([:command, :answer])}quit\n".replace("\n", "\r"))
     expect process.wait_for_exit(5m) == 0  // Each byte that's read takes some simulated time.

@@ -7,6 +7,9 @@ import ./model_layouts { ModelField, ModelLayout, model_version_field, pick, spa
 pub type Stream = command | answer | output | error
 pub data Line { stream: Stream, text: Text }
 
+// Where a question's answer is among the lines, and what the files held when it was asked.
+data Question { answer_at: Size, files: Map<Text, List<u8>> }
+
 // A script stops at its first error, so only a session at a terminal `makes_mistakes`.
 pub data Session {
   rng: Rng,
@@ -16,6 +19,7 @@ pub data Session {
   file_name: Text = "",
   memory: List<u8> = [],
   lines: List<Line> = [],
+  questions: List<Question> = [],
 }
 
 const images: [Str] = ["a", "b", "c"]
@@ -62,14 +66,17 @@ fn Session.refuse(edit self, command: Str, message: Str) {
 // Has the shell ask a question, and picks the answer. Returns none for one that's refused.
 fn Session.ask(edit self, question: Str) -> Bool? {
   @add(:error, "{question} [y/N]")
+  @questions.push(Question { answer_at: @lines.size, files: @files })
   if @makes_mistakes and @rng.chance(0.1) {
     @add(:answer, "yep")
     @add(:error, "error: expected y or n, but got 'yep'")
     return none
   }
 
+  // Only at a terminal is Enter alone a no.
+  last_no = if @makes_mistakes { "" } else { " No " }
   is_yes = @rng.chance(0.6)
-  @add(:answer, pick(edit @rng, if is_yes { ["y", "yes", "YES"] } else { ["n", "no", ""] }))
+  @add(:answer, pick(edit @rng, if is_yes { ["y", "yes", "YES"] } else { ["n", "no", last_no] }))
   is_yes
 }
 
@@ -295,6 +302,23 @@ pub fn Session.play(edit self, step_count: Int) {
   @load(pick(edit @rng, images))
   for _ in 0..step_count { @step() }
   @save("last")
+}
+
+// Puts a line that's no answer after one of a script's questions, if it has any. The rest of the
+// script is still there, the real answer included, but none of it is run. Returns the exit code.
+pub fn Session.miss_an_answer(edit self) -> u8 {
+  if @questions.is_empty() { return 0 }
+  question = @questions[@rng.below(@questions.size)]
+  blanks: List<Text> = ["", "", "  ", "\t", " \r", "\u{b}", "\u{c}", "\u{a0}", " \u{3000}\t"]
+  line = pick(edit @rng, blanks + ["save", "# yes", "nope", "y n", "0"])
+  got = if blanks.has(line) { "a blank line" } else { "'{line}'" }
+
+  rest = @lines.split_off(question.answer_at)
+  @add(:answer, line)
+  @add(:error, "error: expected y or n, but got {got}")
+  @lines.append(rest.filter(each => each.stream is :command | :answer))
+  @files = question.files
+  1
 }
 
 pub fn Session.text(self, streams: [Stream]) -> Text {

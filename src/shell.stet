@@ -251,6 +251,9 @@ pub fn Shell.run(edit self, command: Command) -> Next {
       or any Image.load(name) returned image { name == file_name and @image == image }
   }
 
+  // A question that gets no answer refuses its command, which has then changed no file.
+  claim if dialog.confirm failed { fails and Image.save never called }
+
   // A command that's refused changes nothing.
   claim if fails { @image == old @image }
 
