@@ -6,7 +6,6 @@
 - **May a field lie across a page boundary?** Here it may, since that's how a write by name comes to wrap. A read doesn't wrap, as on the usual serial EEPROMs, so such a field doesn't read back as it was written.
 - **Where does the page size come from?** Here each layout file gives it, since a new board may have a new chip.
 - **How large may an image be?** Here up to 64 MiB, which is far more than an EEPROM holds. With no limit, naming a disk image by mistake fills memory and ends the shell. So `save` won't overwrite a larger file either.
-- **Should a script stop when a question is answered no?** Here it carries on, and a blank line counts as a no. So if a blank line follows a `load` that asks about unsaved changes, the next writes and `save` go to the old image, and the exit code is 0. The alternative is to make a blank answer, or any no, an error in a script.
 
 ## Rules that must always hold
 1. A write puts each byte where the device would: byte i goes to the page's start plus (a + i) modulo the page size. No other byte changes.
@@ -15,6 +14,8 @@
 4. Right after a write that didn't wrap, the field reads as the value written, and every other field of that layout reads as it did.
 5. A value that doesn't fit its field is refused, and never cut down to fit. A calibration value is shown exactly, and rounded only once.
 6. A save leaves the old file or the whole new image. No command throws away my unsaved changes, or overwrites a file that I didn't load, without a warning.
+7. A script never runs past a question unless it answered with y, yes, n or no.
+8. A script that stops at a question has changed no file since its last finished command.
 
 ## Other rules
 - The layout follows the image's first byte at all times. A write that changes it, even by wrapping, switches the layout and says so. No field is moved or converted.
@@ -27,7 +28,8 @@
 - A decimal rounds to the nearest half, and a tie to the even one. One that would round to infinity is refused. An infinity or a NaN is written by its bits.
 - A text's length counts bytes, and it may fill its field with no zero after it. It's shown without its trailing zeros, and with `\xNN` for a byte that isn't printable ASCII.
 - A file name or a value is the rest of the line, including any `#`, and `~` isn't expanded. Only a line that starts with `#` is a comment. A paste of several lines is refused.
-- Enter alone, Ctrl-C and Ctrl-D answer a question with no, except that a dumb terminal takes Ctrl-D as an error. In a script, an answer that isn't y, yes, n, no or blank is an error, but a no isn't.
+- At a terminal, Enter alone, Ctrl-C and Ctrl-D answer a question with no, except that a dumb terminal takes Ctrl-D as an error.
+- A script's answer is a blank line if it has only white space, of any kind, such as a no-break space. Between commands, a line is skipped if it has only spaces, tabs, carriage returns or form feeds.
 - `save FILE` makes that the image's file from then on. Saving asks first if the file exists under another name than the image's, or has changed since it was loaded or saved. A save follows a symbolic link, but another hard link to the file keeps the old bytes.
 - `load` and `save` refuse a pipe, a device, or a file of more than 64 MiB. `--image` has the same limit, but may be a pipe.
 - With unsaved changes, `load` and `quit` ask first. The end of a script is then an error, and Ctrl-D warns once and leaves if it's pressed again before any other line.

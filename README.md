@@ -39,7 +39,7 @@ Tab completes commands and field names, and the arrow keys bring back earlier li
 | `save [FILE]` | Saves the image. Until then, no file changes. |
 | `help`, `quit` | |
 
-You can pipe in a script, where the line after a question is its answer. A script stops at its first error.
+You can pipe in a script, which stops at its first error. The line after a question is its answer, and has to be `y`, `yes`, `n` or `no`, in upper or lower case. A no declines that command, and the script carries on. Anything else there is an error, even a blank line or a comment, though those are skipped between commands. At a terminal, Enter alone answers no.
 
     printf 'write cycles 88\ny\nsave wrapped.bin\n' | out/eeprom examples/*.layout -i examples/board.bin
 
@@ -73,11 +73,12 @@ Most of these are claims of `Shell.run`, which carries out every command (src/sh
 - **Values.** A field's bytes stand for its value in the byte order and sign that its type gives (src/values.stet). Once it's been read from the line, a whole number, a text or a list of bytes is stored whole or refused, and is never cut down (src/notation.stet).
 - **Files.** `load` gives the bytes that were read from the named file. Only `save` changes a file, and all it does is hand the whole image to the library's safe replace. That takes a yes, unless the file was missing, or was the image's own and unchanged. A `load`, and the look at what a `save` would overwrite, read no more than 64 MiB, and never what was just seen to be a pipe or a device. What a crash or a second shell does to a save is only tested.
 - **Unsaved changes.** `load` and `quit` only drop them after a yes, and the end of the input is refused unless it comes twice in a row (src/main.stet). That the shell then stays, or that a script exits with 1, is only tested, as are Ctrl-C and the words of the warnings about files and unsaved changes.
+- **A script's answers.** A script only gets past a question if the one line that it then reads is y, yes, n or no (src/dialog.stet). Otherwise that command changes no file, no more lines are read, and the loop over commands ends with 1 or fails (src/main.stet). That the program then exits with 1, that those four answers are always accepted, and the error's words are only tested.
 - **Refusals.** A command that's refused leaves the image in the shell as it was.
 
 ## What's checked at run time, or only tested
 - That a value fits its field, and that a write lands inside the image, are checked on every write.
 - Half-precision decimals are tested on every finite value, and on both sides of every midpoint.
 - Saving is tested against kills, power cuts, failing disks and a second shell.
-- Generated sessions are compared with a model of the specification, in every line that's printed and every file that's saved (src/model_session.tests). Each has three random layouts, with fields of every type and pages of 1 to 256 bytes, and switches among them by loads and writes. At a terminal, they include refused commands.
+- Generated sessions are compared with a model of the specification, in every line that's printed and every file that's saved (src/model_session.tests). Each has three random layouts, with fields of every type and pages of 1 to 256 bytes, and switches among them by loads and writes. At a terminal, they include refused commands. Scripts are also run with a blank line, or another that's no answer, after a random question.
 - Completion and `dump` are tested on examples. Scripts try the built program at a real terminal, with standard error redirected or full, on a 512 KB image with 262,000 fields, and on one of 64 MiB.

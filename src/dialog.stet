@@ -96,8 +96,8 @@ table parse_answer(answer: Str) -> Bool? {
   else              => none
 }
 
-// A script answers with its next line. If that's a command, then its author didn't expect the
-// question, so it's an error and not a no.
+// A script answers with its next line. If that's a command or is blank, then its author didn't
+// expect the question, so it's an error and not a no. At a terminal, Enter alone is a no.
 fn ask_plainly(question: Str) -> Bool {
   claim if succeeds {
     last read_plain_line returned some(line)
@@ -106,6 +106,10 @@ fn ask_plainly(question: Str) -> Bool {
 
   complain("{question} [y/N]")
   answer = read_plain_line() else fail Refusal { message: "the input ended before an answer" }
+  if is_script() and answer.is_blank() {
+    fail Refusal { message: "expected y or n, but got a blank line" }
+  }
+
   parse_answer(answer.trim().lower_ascii())
     else fail Refusal { message: "expected y or n, but got '{answer}'" }
 }

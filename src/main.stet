@@ -26,7 +26,7 @@ claim never uses images.Image.apply except [Shell.run]
 claim never uses files except [files.read, Shell.run]
 claim never uses images.Image.load except [start, Shell.run]
 
-// Every question goes through `dialog.confirm`, so its claims say what counts as an answer.
+// Only `dialog.confirm` reads anything but commands, so its claims say what counts as an answer.
 claim never uses Stdin except [CommandReader.read, dialog.confirm]
 
 fn read_catalog(files: [cli.File]) -> Catalog {
