@@ -1,11 +1,7 @@
 # Notes
 
 ## Open questions about the spec
-- **How wide is the layout version?** The spec only says that an image starts with it. Here it's the first byte.
-- **What is "the value written" for a decimal that half precision can't hold, such as 0.1?** Here it's the nearest half-precision value. The write says that it rounded, and to what, and a read returns that value.
-- **May a field lie across a page boundary?** Here it may, since that's how a write by name comes to wrap. A read doesn't wrap, as on the usual serial EEPROMs, so such a field doesn't read back as it was written.
-- **Where does the page size come from?** Here each layout file gives it, since a new board may have a new chip.
-- **How large may an image be?** Here up to 64 MiB, which is far more than an EEPROM holds. With no limit, naming a disk image by mistake fills memory and ends the shell. So `save` won't overwrite a larger file either.
+None.
 
 ## Rules that must always hold
 1. A write puts each byte where the device would: byte i goes to the page's start plus (a + i) modulo the page size. No other byte changes.
@@ -18,6 +14,9 @@
 8. A script that stops at a question has changed no file since its last finished command.
 
 ## Other rules
+- The layout version is the image's first byte alone.
+- Each layout gives its page size.
+- A field may lie across pages. A read doesn't wrap, so such a field doesn't read back as it was written.
 - The layout follows the image's first byte at all times. A write that changes it, even by wrapping, switches the layout and says so. No field is moved or converted.
 - An image whose version has no layout still loads. Its only field is `version`, and `poke` is refused, since the page size is unknown.
 - An image that's too short for its layout still loads, and the fields that it cuts off can't be read or written. An empty file is refused. An image never changes size.
@@ -25,13 +24,13 @@
 - A name has ASCII letters, digits, `_`, `.` and `-`, and its case matters.
 - Flags may share a byte with other flags, but not with any other field. Writing one keeps the byte's other bits.
 - A number with a leading zero is decimal. Hex is a number and not a bit pattern, so an `i8` refuses `0xff`.
-- A decimal rounds to the nearest half, and a tie to the even one. One that would round to infinity is refused. An infinity or a NaN is written by its bits.
+- A decimal is written as the nearest half-precision value, and a tie as the even one. The write says that it rounded, and to what, and a read returns that value. A decimal that would round to infinity is refused. An infinity or a NaN is written by its bits.
 - A text's length counts bytes, and it may fill its field with no zero after it. It's shown without its trailing zeros, and with `\xNN` for a byte that isn't printable ASCII.
 - A file name or a value is the rest of the line, including any `#`, and `~` isn't expanded. Only a line that starts with `#` is a comment. A paste of several lines is refused.
 - At a terminal, Enter alone, Ctrl-C and Ctrl-D answer a question with no, except that a dumb terminal takes Ctrl-D as an error.
 - A script's answer is a blank line if it has only white space, of any kind, such as a no-break space. Between commands, a line is skipped if it has only spaces, tabs, carriage returns or form feeds.
 - `save FILE` makes that the image's file from then on. Saving asks first if the file exists under another name than the image's, or has changed since it was loaded or saved. A save follows a symbolic link, but another hard link to the file keeps the old bytes.
-- `load` and `save` refuse a pipe, a device, or a file of more than 64 MiB. `--image` has the same limit, but may be a pipe.
+- No file of more than 64 MiB is loaded or overwritten. `load` and `save` also refuse a pipe or a device, but `--image` may be a pipe.
 - With unsaved changes, `load` and `quit` ask first. The end of a script is then an error, and Ctrl-D warns once and leaves if it's pressed again before any other line.
 - At a terminal, Ctrl-C doesn't end the shell, and doesn't stop a command that's running. Killing the shell, closing the terminal, or closing a pipe that it prints to ends it without saving.
 - Warnings, questions and errors go to standard error. If only that is redirected from the terminal, they're shown on the terminal too. A command whose warning can't be printed is refused.

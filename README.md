@@ -45,6 +45,10 @@ You can pipe in a script, which stops at its first error. The line after a quest
 
 The exit code is 1 after such an error, and 2 if the arguments, a layout or the `--image` can't be used.
 
+## Limits
+- A layout version is one byte, from 0 to 255. If your images have a wider one, only its first byte chooses the layout.
+- An image has at most 64 MiB. A larger file is neither loaded nor overwritten.
+
 ## Layout files
 There's one file for each version. It gives the version, the page size, and a line of `ADDRESS NAME TYPE` for each field, in any order. Byte 0 is always the field `version`.
 
