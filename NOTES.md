@@ -1,7 +1,8 @@
 # Notes
 
 ## Open questions about the spec
-None.
+1. Should a seal ask when the image came with a version that has no layout? Such an image gets no warning at its load, since it has no checksums yet. But the version byte may be part of the damage, and `write version 3` and `seal` would then hide the rest. To keep rule 11, that seal asks, unless the bytes as loaded were all ok with just the version put right. So the first seal of an erased chip asks too.
+2. Should a seal ask after a move from one known version to another? It doesn't, if the load gave no warning, since that's how a board is upgraded. So if damage turned the version into another known one, whose checksums are all ok or which has none, the shell can't tell that there was any.
 
 ## Rules that must always hold
 1. A write puts each byte where the device would: byte i goes to the page's start plus (a + i) modulo the page size. No other byte changes.
@@ -12,6 +13,9 @@ None.
 6. A save leaves the old file or the whole new image. No command throws away my unsaved changes, or overwrites a file that I didn't load, without a warning.
 7. A script never runs past a question unless it answered with y, yes, n or no.
 8. A script that stops at a question has changed no file since its last finished command.
+9. Right after a seal, every checksum is ok, and no byte outside the checksums has changed. A seal never wraps.
+10. An image with a checksum that isn't ok is never saved until I've been warned and have said yes.
+11. Damage that an image came with is never sealed until I've been warned and have said yes.
 
 ## Other rules
 - The layout version is the image's first byte alone.
@@ -26,6 +30,10 @@ None.
 - A number with a leading zero is decimal. Hex is a number and not a bit pattern, so an `i8` refuses `0xff`.
 - A decimal is written as the nearest half-precision value, and a tie as the even one. The write says that it rounded, and to what, and a read returns that value. A decimal that would round to infinity is refused. An infinity or a NaN is written by its bits.
 - A text's length counts bytes, and it may fill its field with no zero after it. It's shown without its trailing zeros, and with `\xNN` for a byte that isn't printable ASCII.
+- A checksum is ok only if the image has all of its bytes and its range, and it holds the right value for the bytes as they stand, even if one that it covers is bad. One whose range alone is cut off can still be read and written.
+- `check` and `seal` are refused if the current version has no checksums, or no layout. `seal` is also refused, with no question, if a checksum is past the image's end.
+- Only a yes to `Seal anyway?`, or loading a sound image, ends that question. Saving the image, mending it by hand and changing its version don't. A seal with nothing to change never asks.
+- `Save anyway?` is asked at every save of an image whose checksums aren't all ok under its current version, before the file is looked at.
 - A file name or a value is the rest of the line, including any `#`, and `~` isn't expanded. Only a line that starts with `#` is a comment. A paste of several lines is refused.
 - At a terminal, Enter alone, Ctrl-C and Ctrl-D answer a question with no, except that a dumb terminal takes Ctrl-D as an error.
 - A script's answer is a blank line if it has only white space, of any kind, such as a no-break space. Between commands, a line is skipped if it has only spaces, tabs, carriage returns or form feeds.
