@@ -1,8 +1,8 @@
 // Reads the engineer's layout files, whose format is in README.md.
 import ./layouts { Field, Layout }
-import ./notation
+import ./notation { show_address }
 import ./pages { PageSize }
-import ./values { Bit, ByteOrder, Integer, Kind, Length, Width }
+import ./values { Bit, ByteOrder, Checksum, Integer, Kind, Length, Method, Width }
 
 // `line_number` is none for something that's missing from the whole file.
 pub data BadLayout { line_number: Int?, message: Text }
@@ -26,6 +26,8 @@ pub fn type_name(kind: Kind) -> Text {
     :flag(bit) => "flag {bit}"
     :text(length) => "text {length}"
     :bytes(length) => "bytes {length}"
+    :checksum(Checksum { method, first, last }) =>
+      "{method.name} {show_address(first)} {show_address(last)}"
   }
 }
 
@@ -43,11 +45,23 @@ fn list_number_types() -> Map<Text, Kind> {
 
 const number_types = list_number_types()
 
+fn parse_checksum(name: Str, first_text: Str, last_text: Str) -> Checksum? {
+  method = try Method.from_name(name)
+  first = try notation.parse_size(first_text)
+  last = try notation.parse_size(last_text)
+  if first > last {
+    fail BadLine { message: "the first address, {first_text}, is above the last, {last_text}" }
+  }
+
+  Checksum { method, first, last }
+}
+
 fn parse_type(words: [Str]) -> Kind? {
   match words {
     ["flag", bit] => :flag(try Bit.of(try notation.parse_size(bit)))
     ["text", length] => :text(try Length.of(try notation.parse_size(length)))
     ["bytes", length] => :bytes(try Length.of(try notation.parse_size(length)))
+    [name, first, last] => :checksum(try parse_checksum(name, first, last))
     [name] => try number_types.get(name)
     else => none
   }
@@ -56,7 +70,8 @@ fn parse_type(words: [Str]) -> Kind? {
 const line_help = "expected 'version NUMBER', 'page SIZE' or 'ADDRESS NAME TYPE'"
 
 const type_help = "expected a type: u8, i8, one of u16 i16 u32 i32 u64 i64 f16 with le or be "
-  + "after it, flag BIT (0 to 7), text LENGTH or bytes LENGTH"
+  + "after it, flag BIT (0 to 7), text LENGTH, bytes LENGTH, or one of sum8 crc8 crc16le crc16be "
+  + "crc32le crc32be with FIRST LAST after it"
 
 fn parse_field(words: [Str]) -> Field {
   require words.size >= 2

@@ -13,14 +13,19 @@ test "fields come out in order, whatever the file's order, comments and line end
 }
 
 test parse_type {
-  ["u16be"]     => :integer(Integer { width: :bits16, is_signed: false, order: :big })
-  ["i32le"]     => :integer(Integer { width: :bits32, is_signed: true, order: :little })
-  ["f16le"]     => :half(:little)
-  ["u16"]       => none
-  ["u8", "2"]   => none
-  ["flag", "8"] => none
-  ["text", "0"] => none
-  ["bytes"]     => none
+  ["u16be"]               => :integer(Integer { width: :bits16, is_signed: false, order: :big })
+  ["i32le"]               => :integer(Integer { width: :bits32, is_signed: true, order: :little })
+  ["f16le"]               => :half(:little)
+  ["u16"]                 => none
+  ["u8", "2"]             => none
+  ["flag", "8"]           => none
+  ["text", "0"]           => none
+  ["bytes"]               => none
+  ["crc16be", "7", "0x7"] => :checksum(Checksum { method: :crc16be, first: 7, last: 7 })
+  ["crc16", "1", "2"]     => none
+  ["crc8", "1"]           => none
+  ["sum8"]                => none
+  ["sum8", "-1", "2"]     => none
 }
 
 test summary {
@@ -40,6 +45,7 @@ test summary {
   "1 version u8"                         => "1: there's already a field named version"
   "version 1\npage 8\n0 a flag 7"        => "3: a overlaps version"
   "version 1\npage 8\n4 a u8\n1 b u32le" => "3: a overlaps b"
+  "0x10 a crc8 5 4"                      => "1: the first address, 5, is above the last, 4"
 }
 
 // Each of these is placed in 8 bytes, so that they often collide.

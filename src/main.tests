@@ -694,3 +694,51 @@ test "at a terminal, refused commands along the way change nothing" (seed: u64) 
     expect process.terminal_output().lines() == "{session.screen()}eeprom> ".lines()
   })
 }
+
+const v3_layout: [u8] = embed "../examples/checksums/v3.layout"
+const good: [u8] = embed "../examples/checksums/good.bin"
+
+fn patched(image: [u8], address: Size, bytes: [u8]) -> List<u8> {
+  concat([image[..address], bytes, image[address + bytes.size..]])
+}
+
+// The good image with a bit flipped in `gain`, which both `cal` and `body` cover.
+const hurt = patched(good, 0x13, [0x3f])
+
+fn with_checksums(scene: fn()) {
+  with_tool(() => {
+    write_file("v3", v3_layout)
+    write_file("good.bin", good)
+    write_file("hurt.bin", hurt)
+    write_file("short.bin", good[..24])
+    scene()
+  })
+}
+
+// Runs a script on the image. The result leaves out the line that says it's loaded.
+fn on_image(name: Str, script: Str) -> CommandResult {
+  result = run_command("v2 v3 -i {name}", input: script)
+  expect result.stdout.starts_with("loaded {name} ")
+  CommandResult { ..result, stdout: result.stdout.cut('\n').1 else "" }
+}
+
+test "a checksum is shown in hex, and written like an unsigned number" with scenarios {
+  with_checksums(() => {
+    expect on_image("good.bin", "fields").stdout.lines()[2..5] == [
+      "0x000a  id_sum   sum8 0x0000 0x0009             0x01",
+      "0x000b  trim     i8                             -3",
+      "0x000e  body     crc32le 0x0012 0x001f (wraps)  0x507ccbaa",
+    ]
+    expect on_image("good.bin", "write cal 65536")
+      == refused("cal takes a whole number from 0 to 65535")
+
+    result = on_image("good.bin", "write body 0\nn\nwrite cal 0\nread body")
+    expect result.stderr.starts_with("warning: writing 4 bytes at 0x000e runs past the end of page")
+    expect result.stdout.lines() == [
+      "nothing was written",
+      "wrote 2 bytes at 0x0016",
+      "  cal: 0xbd3b -> 0x0000",
+      "body = 0x507ccbaa",
+    ]
+  })
+}

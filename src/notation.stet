@@ -91,6 +91,9 @@ fn parse_any_size(kind: Kind, text: Str) -> Parsed? {
       Parsed { value: :text(bytes) }
     }
     :bytes(_) => Parsed { value: :bytes(try parse_bytes(text)) }
+    :checksum(checksum) => Parsed {
+      value: :checksum(try parse_signed(text), checksum.method.width),
+    }
   }
 }
 
@@ -101,6 +104,11 @@ pub fn parse(kind: Kind, text: Str) -> Parsed? {
   claim if kind is :integer(integer) and parse_signed(text) is some(n) {
     fits = integer.lowest() <= n <= integer.highest()
     result == if fits { Parsed { value: :integer(n) } } else { none }
+  }
+
+  claim if kind is :checksum(checksum) and parse_signed(text) is some(n) {
+    width = checksum.method.width
+    result == if 0 <= n < width.count { Parsed { value: :checksum(n, width) } } else { none }
   }
 
   claim if kind is :bytes(length) and parse_bytes(text) is some(bytes) {
@@ -129,6 +137,7 @@ pub fn expectation(kind: Kind) -> Text {
     :text(length) => "at most {length.with_noun("byte", "bytes")} of text, bare or in quotes with "
       + `\", \\ and \xNN`
     :bytes(length) => "exactly {length.with_noun("byte", "bytes")} in hex, two digits for each"
+    :checksum(checksum) => "a whole number from 0 to {checksum.method.width.count - 1}"
   }
 }
 
@@ -158,5 +167,6 @@ pub fn show(value: Value) -> Text {
     :flag(is_on) => if is_on { "on" } else { "off" }
     :text(bytes) => show_text(bytes)
     :bytes(bytes) => show_bytes(bytes)
+    :checksum(n, width) => "0x{u64(n).hex(2 * width.size)}"
   }
 }

@@ -1,8 +1,9 @@
-import ./values { Width }
+import ./values { Checksum, Width }
 
 const byte: Kind = :integer(Integer { width: :bits8, is_signed: false, order: :little })
 const small: Kind = :integer(Integer { width: :bits8, is_signed: true, order: :little })
 const long: Kind = :integer(Integer { width: :bits64, is_signed: false, order: :big })
+const crc16: Kind = :checksum(Checksum { method: :crc16be, first: 0, last: 0 })
 
 fn retyped(kind: Kind, text: Str) -> Text {
   parsed = parse(kind, text) else return "refused"
@@ -28,6 +29,10 @@ test retyped {
   :text(4), `" \x00\x1B"`    => `" \x00\x1b"`
   :text(4), "éé"             => `"\xc3\xa9\xc3\xa9"`
   :bytes(3), "00Ff 1a"       => "00 ff 1a"
+  crc16, "10"                => "0x000a"
+  crc16, "0xFFFF"            => "0xffff"
+  crc16, "65536"             => "refused"
+  crc16, "-1"                => "refused"
 }
 
 test "what doesn't fit, or is mistyped, is refused" {

@@ -22,10 +22,35 @@ pub fn Integer.lowest(self) -> i128 {
 
 pub fn Integer.highest(self) -> i128 { @lowest() + @width.count - 1 }
 
-pub type Kind = integer(Integer) | half(ByteOrder) | flag(Bit) | text(Length) | bytes(Length)
+// The types of checksum, by the names that a layout file gives them.
+pub table Method | width: Width | order: ByteOrder {
+  sum8           | :bits8       | :little
+  crc8           | :bits8       | :little
+  crc16le        | :bits16      | :little
+  crc16be        | :bits16      | :big
+  crc32le        | :bits32      | :little
+  crc32be        | :bits32      | :big
+}
+
+// It covers the bytes at the addresses from `first` to `last`, both included.
+pub data Checksum { method: Method, first: Size, last: Size } where first <= last
+
+pub type Kind =
+  | integer(Integer)
+  | half(ByteOrder)
+  | flag(Bit)
+  | text(Length)
+  | bytes(Length)
+  | checksum(Checksum)
 
 // A text has all of its field's bytes, including the zeros that pad it.
-pub type Value = integer(i128) | half(F16) | flag(Bool) | text(List<u8>) | bytes(List<u8>)
+pub type Value =
+  | integer(i128)
+  | half(F16)
+  | flag(Bool)
+  | text(List<u8>)
+  | bytes(List<u8>)
+  | checksum(i128, Width)
 
 // The number of bytes that a field of this kind touches.
 pub fn Kind.size(self) -> Length {
@@ -34,6 +59,7 @@ pub fn Kind.size(self) -> Length {
     :half(_) => 2
     :flag(_) => 1
     :text(length) | :bytes(length) => length
+    :checksum(checksum) => checksum.method.width.size
   }
 }
 
@@ -44,6 +70,8 @@ pub fn Kind.can_hold(self, value: Value) -> Bool {
     :flag(_) => value is :flag(_)
     :text(length) => value is :text(bytes) and bytes.size == length
     :bytes(length) => value is :bytes(bytes) and bytes.size == length
+    :checksum(checksum) =>
+      value is :checksum(n, width) and width == checksum.method.width and 0 <= n < width.count
   }
 }
 
@@ -97,6 +125,8 @@ pub fn Kind.decode(self, bytes: [u8]) -> Value {
     :half(order) => result is :half(number) and number.bits() == number_in(bytes, order)
     :flag(bit) => result == :flag((bytes[0] & (u8(1) << bit)) != 0)
     :text(_) | :bytes(_) => result is :text(held) | :bytes(held) and held == bytes
+    :checksum(checksum) =>
+      result is :checksum(n, _) and n == number_in(bytes, checksum.method.order)
   }
 
   match self {
@@ -108,6 +138,8 @@ pub fn Kind.decode(self, bytes: [u8]) -> Value {
     :flag(bit) => :flag(has_bit(bytes[0], bit))
     :text(_) => :text(bytes)
     :bytes(_) => :bytes(bytes)
+    :checksum(Checksum { method, .. }) =>
+      :checksum(read_unsigned(bytes, method.width, method.order), method.width)
   }
 }
 
@@ -134,6 +166,8 @@ pub fn Kind.encode(self, value: Value, current: [u8]) -> List<u8> {
       [if is_on { current[0] | mask } else { current[0] & ~mask }]
     }
     (_, :text(bytes) | :bytes(bytes)) => bytes
+    (:checksum(checksum), :checksum(n, width)) =>
+      unsigned_bytes(u64(n), width, checksum.method.order)
     else => panic("the field can hold the value")
   }
 }

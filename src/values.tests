@@ -8,6 +8,8 @@ fn signed(width: Width, order: ByteOrder) -> Kind {
   :integer(Integer { width, is_signed: true, order })
 }
 
+fn checksum(method: Method) -> Kind { :checksum(Checksum { method, first: 0, last: 0 }) }
+
 // Returns the value's bytes in hex, after writing it over bytes of 0x55.
 fn stored(kind: Kind, value: Value) -> Text {
   bytes = kind.encode(value, List.filled(kind.size(), u8(0x55)))
@@ -33,6 +35,9 @@ test stored {
   :flag(7), :flag(true)                                       => "d5"
   :text(3), :text("ab\0".bytes)                               => "616200"
   :bytes(2), :bytes([0, 255])                                 => "00ff"
+  checksum(:crc8), :checksum(0xf4, :bits8)                    => "f4"
+  checksum(:crc16le), :checksum(0x29b1, :bits16)              => "b129"
+  checksum(:crc32be), :checksum(0xcbf4_3926, :bits32)         => "cbf43926"
 }
 
 test "an integer holds just its range" {
