@@ -1,4 +1,5 @@
 // Reads the engineer's layout files, whose format is in README.md.
+import ./coverage
 import ./layouts { Field, Layout }
 import ./notation { show_address }
 import ./pages { PageSize }
@@ -141,6 +142,14 @@ pub fn parse(contents: [u8]) -> Layout {
   for (line_number, field) in draft.fields.values().sorted_by(((_, each)) => each.start_bit()) {
     layout.add(field) catch e {
       fail BadLayout { line_number, message: "{field.name} overlaps {e.other}" }
+    }
+  }
+
+  _ = coverage.seal_order(layout) catch e {
+    through = if e.through.is_empty() { "" } else { ", through {e.through.join(" and ")}" }
+    fail BadLayout {
+      line_number: draft.fields.get(e.name)?.0,
+      message: "{e.name} covers itself{through}",
     }
   }
 

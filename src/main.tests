@@ -742,3 +742,17 @@ test "a checksum is shown in hex, and written like an unsigned number" with scen
     ]
   })
 }
+
+test "the shell doesn't start with a mistake in a checksum" with scenarios {
+  (lines, message) = each(
+    ("0x10 a crc8 5 4", "3: the first address, 5, is above the last, 4"),
+    ("0x10 a crc16le 0x11 0x20", "3: a covers itself"),
+    ("1 a crc8 2 2\n2 b crc8 3 3\n3 c crc8 1 1", "3: a covers itself, through b and c"),
+    ("0x10 a crc32le 0 3\n0x13 b u8", "4: b overlaps a"),
+    ("1 a crc8 2 2\n2 b crc32le 6 6\n6 c crc8 5 5", "4: b covers itself, through c"),
+  )
+  with_tool(() => {
+    write_file("bad", "version 3\npage 16\n{lines}")
+    expect run_command("bad") == CommandResult { exit_code: 2, stderr: "eeprom: bad:{message}\n" }
+  })
+}
