@@ -13,6 +13,7 @@ pub table Verb | operands: Str     | purpose: Str {
   write        | "FIELD VALUE"     | "set a field"
   dump         | "[ADDRESS COUNT]" | "show bytes in hex, or the whole image"
   poke         | "ADDRESS BYTES"   | "write hex bytes at an address"
+  check        | ""                | "say whether each checksum is ok"
   save         | "[FILE]"          | "save the image, to its own file or another"
   help         | ""                | "show this list"
   quit         | ""                | "leave the shell"
@@ -27,6 +28,7 @@ pub type Command =
   | write(field: Text, value: Text)
   | dump(Span?)
   | poke(address: Size, bytes: List<u8>)
+  | check
   | save(file_name: Text?)
   | help
   | quit
@@ -65,6 +67,7 @@ fn parse_operands(verb: Verb, rest: Str) -> Command? {
     }
     :poke if count < 2 => none
     :poke => :poke(try notation.parse_size(first), try notation.parse_bytes(others))
+    :check => if count == 0 { :check } else { none }
     :save => :save(if count == 0 { none } else { rest })
     :help => if count == 0 { :help } else { none }
     :quit => if count == 0 { :quit } else { none }

@@ -6,6 +6,7 @@ test parse {
   "write serial  A #7 " => :write("serial", "A #7")
   "dump 0x10 4"         => :dump(Span { address: 16, count: 4 })
   "poke 3 0a0b ff"      => :poke(3, [10, 11, 255])
+  "check"               => :check
   "save"                => :save(none)
   "save new board"      => :save("new board")
   "quit"                => :quit
@@ -22,6 +23,7 @@ test "a mistyped command says what's wrong" {
     ("poke 4", "usage: poke ADDRESS BYTES"),
     ("poke 4 abc", "usage: poke ADDRESS BYTES"),
     ("load", "usage: load FILE"),
+    ("check cal", "usage: check"),
     ("quit now", "usage: quit"),
     ("load a\nquit", "give one command at a time"),
   )
@@ -40,6 +42,7 @@ fn completed(text: Str) -> Text {
 
 test completed {
   "wr"           => "[write]"
+  "ch"           => "[check]"
   " read  ga"    => " read  [gain gate]"
   "write "       => "write [gain gate trim]"
   "write gate o" => "write gate [off on]"

@@ -78,7 +78,7 @@ test "what there is of a short or a blank image can be read" with scenarios {
 test "help lists the commands, with no image loaded" with scenarios {
   with_tool(() => {
     lines = run_command("v1", input: "help").stdout.lines().map(line => "{line.cut(' ').0}")
-    expect lines.join(" ") == "load fields read write dump poke save help quit"
+    expect lines.join(" ") == "load fields read write dump poke check save help quit"
   })
 }
 
@@ -754,5 +754,32 @@ test "the shell doesn't start with a mistake in a checksum" with scenarios {
   with_tool(() => {
     write_file("bad", "version 3\npage 16\n{lines}")
     expect run_command("bad") == CommandResult { exit_code: 2, stderr: "eeprom: bad:{message}\n" }
+  })
+}
+
+const body_is_bad = "body: bad, holds 0x507ccbaa but should be 0x8dea122f"
+const cal_is_bad = "cal: bad, holds 0xbd3b but should be 0x8a0b"
+
+test "check judges the bytes as they stand, and stops a script unless all are ok" with scenarios {
+  with_checksums(() => {
+    expect on_image("good.bin", "check")
+      == CommandResult { stdout: "id_sum: ok\nbody: ok\ncal: ok\n" }
+    expect on_image("good.bin", "poke 0x13 3f\ncheck\nsave out.bin") == CommandResult {
+      ..refused("not every checksum is ok"),
+      stdout: "wrote 1 byte at 0x0013\n  gain: 1.5 (0x3e00) -> 1.75 (0x3f00)\n"
+        + "id_sum: ok\n{body_is_bad}\n{cal_is_bad}\n",
+    }
+
+    expect read_file_bytes("out.bin") is none
+  })
+}
+
+test "an image with no checksums doesn't pass, and nor does an erased chip" with scenarios {
+  command = "check"
+  with_checksums(() => {
+    expect on_image("board", command) == refused("layout version 2 has no checksums")
+    expect on_image("blank", command)
+      == refused("no layout was given for version 255, so there are no checksums")
+    expect run_command("v3", input: command) == refused("no image is loaded; use load FILE")
   })
 }

@@ -1,6 +1,7 @@
 // The text that the shell prints.
 import unicode
 import ./access { Change }
+import ./checksums { Finding }
 import ./layout_file
 import ./layouts { Field, Layout }
 import ./notation { show_address }
@@ -79,4 +80,14 @@ pub fn write_done(write: Write, changes: [Change]) -> Text {
   wrapped = if write.wraps() { ", wrapping" } else { "" }
   "wrote {byte_count(write.bytes.size)} at {show_address(write.address)}{wrapped}\n"
     + change_lines(changes)
+}
+
+pub fn finding_line(finding: Finding) -> Text {
+  verdict: Text = match finding.verdict {
+    :ok => "ok"
+    :bad(held, right) => "bad, holds {notation.show(held)} but should be {notation.show(right)}"
+    :past_the_end => "past the image's end"
+  }
+
+  "{finding.name}: {verdict}"
 }

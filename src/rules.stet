@@ -3,6 +3,7 @@
 import io
 import ./access
 import ./catalog { Catalog }
+import ./checksums
 import ./commands { Command }
 import ./images { Destination, Image, Memory }
 import ./layouts { Field }
@@ -69,6 +70,18 @@ pub spec fn reads_back(name: Str, text: Str, catalog: Catalog, was: Memory, now:
     or (reading(name, catalog, now) == parsed.value
       and leaves_others(field, catalog, was, now)
       and (field == layouts.version_field or now[0] == was[0]))
+}
+
+// Whether the layout for the image's first byte has any checksum.
+pub spec fn has_checksums(catalog: Catalog, memory: Memory) -> Bool {
+  layout = catalog.by_version.get(memory[0]) else return false
+  any field in layout.fields { field.kind is :checksum(_) }
+}
+
+// Whether every checksum under the image's version is ok, as it is if there are none.
+pub spec fn is_sound(catalog: Catalog, memory: Memory) -> Bool {
+  layout = catalog.by_version.get(memory[0]) else return true
+  checksums.are_all_ok(memory, layout)
 }
 
 // Whether a save there can destroy nothing: there's no file, or it's the image's own, as it was

@@ -4,6 +4,7 @@ import io
 import extra/term_ui as ui
 import ./access
 import ./catalog { Catalog }
+import ./checksums { Finding }
 import ./commands { Command, Refusal, Span }
 import ./dialog
 import ./images { Destination, Image }
@@ -157,6 +158,29 @@ fn Shell.poke(edit self, address: Size, bytes: [u8]) {
   @submit(write)
 }
 
+// Refuses if there are no checksums, so that an erased chip doesn't pass.
+fn Shell.findings(self) -> List<Finding> {
+  version = @loaded().version()
+  if not @catalog.has(version) {
+    fail Refusal { message: "no layout was given for version {version}, so there are no checksums" }
+  }
+
+  findings = checksums.check(@loaded().memory, @layout())
+  if findings.is_empty() {
+    fail Refusal { message: "layout version {version} has no checksums" }
+  }
+
+  findings
+}
+
+fn Shell.check(self) {
+  findings = @findings()
+  for finding in findings { Console.print(reports.finding_line(finding)) }
+  if findings.any(finding => finding.verdict != :ok) {
+    fail Refusal { message: "not every checksum is ok" }
+  }
+}
+
 fn cannot_save(cause: io.Error) -> Refusal { Refusal { message: "can't save {cause.unquoted()}" } }
 
 fn Shell.save(edit self, chosen_name: Text?) {
@@ -215,6 +239,14 @@ pub fn Shell.run(edit self, command: Command) -> Next {
   // And that reading is what `read` prints.
   claim if command is :read(name) { Shell.show_field(name: name) called }
 
+  // An image passes `check` just if it has checksums, and they're all ok.
+  claim if command is :check {
+    succeeds
+      == (old @image is some(was)
+        and rules.has_checksums(@catalog, was.memory)
+        and rules.is_sound(@catalog, was.memory))
+  }
+
   // Only `save` changes a file: the one that it names, or else the image's own. If that could
   // destroy anything, it takes a yes.
   claim never uses files except [files.read, Image.save]
@@ -267,6 +299,7 @@ pub fn Shell.run(edit self, command: Command) -> Next {
     :write(name, text) => @write_field(name, text)
     :dump(span) => @dump(span)
     :poke(address, bytes) => @poke(address, bytes)
+    :check => @check()
     :save(file_name) => @save(file_name)
     :help => Console.print(commands.help())
     :quit => if @may_discard() { return :leave }
