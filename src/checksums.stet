@@ -63,3 +63,14 @@ pub fn check(memory: [u8], layout: Layout) -> List<Finding> {
     Finding { name: field.name, verdict: judge(memory, field) }
   })
 }
+
+// Finds the checksums that aren't ok, in address order.
+pub fn faults(memory: [u8], layout: Layout) -> List<Finding> {
+  claim result.is_empty() == are_all_ok(memory, layout)
+  claim every field in layout.fields {
+    is_ok(memory, field)
+      or any fault in result { fault.name == field.name and fault.verdict != :ok }
+  }
+
+  check(memory, layout).filter(finding => finding.verdict != :ok)
+}

@@ -114,7 +114,7 @@ fn ask_plainly(question: Str) -> Bool {
     else fail Refusal { message: "expected y or n, but got '{answer}'" }
 }
 
-fn show_warning(warning: Str) {
+pub fn show_warning(warning: Str) {
   // Every line is shown, in order.
   claim before complain(line) { warning.lines().get(complain.calls.size) == line }
   claim if succeeds {

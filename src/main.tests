@@ -783,3 +783,22 @@ test "an image with no checksums doesn't pass, and nor does an erased chip" with
     expect run_command("v3", input: command) == refused("no image is loaded; use load FILE")
   })
 }
+
+const hurt_warnings = "warning: {body_is_bad}\nwarning: {cal_is_bad}\n"
+
+test "a damaged image loads with a warning for each checksum, and no question" with scenarios {
+  with_checksums(() => {
+    expect on_image("hurt.bin", "check\nsave out.bin") == CommandResult {
+      exit_code: 1,
+      stdout: "id_sum: ok\n{body_is_bad}\n{cal_is_bad}\n",
+      stderr: "{hurt_warnings}error: not every checksum is ok\n",
+    }
+
+    expect read_file_bytes("out.bin") is none
+    expect on_image("good.bin", "load hurt.bin\nload short.bin\nread body") == CommandResult {
+      stdout: "loaded hurt.bin (32 bytes): layout version 3, with 16-byte pages\n"
+        + "loaded short.bin (24 bytes): layout version 3, with 16-byte pages\nbody = 0x507ccbaa\n",
+      stderr: "{hurt_warnings}warning: body: past the image's end\n",
+    }
+  })
+}

@@ -91,3 +91,7 @@ pub fn finding_line(finding: Finding) -> Text {
 
   "{finding.name}: {verdict}"
 }
+
+pub fn checksum_warnings(faults: [Finding]) -> Text {
+  faults.map(fault => "warning: {finding_line(fault)}").join("\n")
+}

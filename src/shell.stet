@@ -32,13 +32,12 @@ pub fn Shell.complete(self, before_cursor: Str) -> ui.Completions {
   commands.complete(before_cursor, @catalog.layout(image.version()).fields)
 }
 
-fn Shell.layout_status(self) -> Text {
-  image = @loaded()
+fn Shell.layout_status(self, image: Image) -> Text {
   if not @catalog.has(image.version()) {
     return "no layout was given for version {image.version()}, so the only field is version"
   }
 
-  reports.layout_status(@layout(), image.memory.size)
+  reports.layout_status(@catalog.layout(image.version()), image.memory.size)
 }
 
 fn past_the_end(subject: Str, image: Image) -> Refusal {
@@ -68,8 +67,12 @@ pub fn Shell.load(edit self, file_name: Str) {
   }
 
   size = reports.byte_count(image.memory.size)
+  faults = checksums.faults(image.memory, @catalog.layout(image.version()))
+  dialog.say("loaded {file_name} ({size}): {@layout_status(image)}")
+
+  // This refuses the load if it can't be printed, so the old image has to be there still.
+  dialog.show_warning(reports.checksum_warnings(faults))
   @image = image
-  dialog.say("loaded {file_name} ({size}): {@layout_status()}")
 }
 
 fn Shell.show_field(self, name: Str) {
@@ -118,7 +121,9 @@ fn Shell.submit(edit self, write: Write) {
   old_version = image.version()
   image.apply(write)
   Console.print(reports.write_done(write, changes))
-  if image.version() != old_version { Console.print("the version changed: {@layout_status()}") }
+  if image.version() != old_version {
+    Console.print("the version changed: {@layout_status(@loaded())}")
+  }
 }
 
 fn Shell.write_field(edit self, name: Str, text: Str) {

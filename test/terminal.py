@@ -84,6 +84,15 @@ with open("/dev/full", "w") as full:
 assert result.returncode == 1
 assert Path("image").read_bytes() == ORIGINAL
 
+# So does one that can't be told that its image is damaged.
+Path("summed").write_text("version 1\npage 4\n1 sum sum8 0 0\n")
+with open("/dev/full", "w") as full:
+    result = subprocess.run(
+        [os.environ["PROGRAM"], "summed"],
+        input=b"load image\nread sum\n", stdout=subprocess.PIPE, stderr=full,
+    )
+assert result.returncode == 1 and b"sum = " not in result.stdout
+
 # Ctrl-C during a long dump leaves the shell running, with its unsaved changes.
 large = ORIGINAL + bytes(128 * 1024)
 for term in ["xterm", "dumb"]:
