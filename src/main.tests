@@ -802,3 +802,36 @@ test "a damaged image loads with a warning for each checksum, and no question" w
     }
   })
 }
+
+const id_sum_question = "warning: id_sum: bad, holds 0x01 but should be 0x00\nSave anyway? [y/N]\n"
+
+test "a bad checksum is only saved after a yes, which doesn't also overwrite a file"
+    with scenarios {
+  with_checksums(() => {
+    write_file("other.bin", "theirs")
+    start = "write trim 1\nsave\nwrite serial SN-004218\nsave other.bin\n"
+    stopped = on_image("good.bin", "{start}\nsave other.bin\ny\ny")
+    expect stopped.exit_code == 1 and stopped.stderr == "{id_sum_question}{blank_error}"
+    expect on_image("good.bin", "{start}y\nn").stdout.ends_with("nothing was saved\n")
+    expect read_file_bytes("other.bin") == "theirs".bytes
+
+    write_file("good.bin", good)
+    result = on_image("good.bin", "{start}n\nsave other.bin\ny\ny")
+    expect result.exit_code == 0
+    expect result.stderr
+      == "{id_sum_question.repeat(2)}warning: other.bin already exists.\nOverwrite it? [y/N]\n"
+    expect result.stdout.ends_with("nothing was saved\nsaved other.bin (32 bytes)\n")
+    expect read_file_bytes("other.bin") == patched(good, 0x09, [0x38, 0x01, 0x01])
+  })
+}
+
+test "every save of a damaged or short image asks, even with no changes" with scenarios {
+  (name, warnings) =
+    each(("hurt.bin", hurt_warnings), ("short.bin", "warning: body: past the image's end\n"))
+  with_checksums(() => {
+    result = on_image(name, "save out.bin\ny\nsave\ny")
+    expect result.exit_code == 0
+    expect result.stderr == warnings + "{warnings}Save anyway? [y/N]\n".repeat(2)
+    expect read_file_bytes("out.bin") == read_file_bytes(name)
+  })
+}

@@ -189,6 +189,13 @@ fn Shell.check(self) {
 fn cannot_save(cause: io.Error) -> Refusal { Refusal { message: "can't save {cause.unquoted()}" } }
 
 fn Shell.save(edit self, chosen_name: Text?) {
+  faults = checksums.faults(@loaded().memory, @layout())
+  if not faults.is_empty()
+      and not dialog.confirm(reports.checksum_warnings(faults), "Save anyway?") {
+    Console.print("nothing was saved")
+    return
+  }
+
   own_name = @loaded().file_name
   file_name = chosen_name else own_name
   destination = Destination.inspect(file_name) catch e { fail cannot_save(e) }
@@ -259,7 +266,15 @@ pub fn Shell.run(edit self, command: Command) -> Next {
     old @image == image
       and command is :save(chosen_name)
       and destination.file_name == (chosen_name else image.file_name)
-      and (rules.is_harmless(destination, image) or last dialog.confirm returned true)
+      and (rules.is_harmless(destination, image)
+        or last dialog.confirm(_, "Overwrite it?") returned true)
+  }
+
+  // An image with a checksum that isn't ok is only saved after a yes to a warning about each.
+  claim before Image.save(image, _) {
+    faults = checksums.faults(image.memory, (old @catalog).layout(image.memory[0]))
+    rules.is_sound(old @catalog, image.memory)
+      or dialog.confirm(reports.checksum_warnings(faults), "Save anyway?") returned true
   }
 
   // Naming a pipe, a device or a huge file can't hang the shell or fill its memory.
@@ -279,7 +294,8 @@ pub fn Shell.run(edit self, command: Command) -> Next {
 
   // It takes a yes to leave unsaved changes, or to load over them.
   claim if old @image is some(was) and was.memory != was.saved {
-    dialog.confirm returned true or ((fails or result == :carry_on) and Image.load never called)
+    dialog.confirm(_, "Discard them?") returned true
+      or ((fails or result == :carry_on) and Image.load never called)
   }
 
   // A load gives the image that the named file holds, unless it's declined or refused.
