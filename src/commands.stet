@@ -14,6 +14,7 @@ pub table Verb | operands: Str     | purpose: Str {
   dump         | "[ADDRESS COUNT]" | "show bytes in hex, or the whole image"
   poke         | "ADDRESS BYTES"   | "write hex bytes at an address"
   check        | ""                | "say whether each checksum is ok"
+  seal         | ""                | "set every checksum to its right value"
   save         | "[FILE]"          | "save the image, to its own file or another"
   help         | ""                | "show this list"
   quit         | ""                | "leave the shell"
@@ -29,6 +30,7 @@ pub type Command =
   | dump(Span?)
   | poke(address: Size, bytes: List<u8>)
   | check
+  | seal
   | save(file_name: Text?)
   | help
   | quit
@@ -68,6 +70,7 @@ fn parse_operands(verb: Verb, rest: Str) -> Command? {
     :poke if count < 2 => none
     :poke => :poke(try notation.parse_size(first), try notation.parse_bytes(others))
     :check => if count == 0 { :check } else { none }
+    :seal => if count == 0 { :seal } else { none }
     :save => :save(if count == 0 { none } else { rest })
     :help => if count == 0 { :help } else { none }
     :quit => if count == 0 { :quit } else { none }

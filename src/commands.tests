@@ -7,6 +7,7 @@ test parse {
   "dump 0x10 4"         => :dump(Span { address: 16, count: 4 })
   "poke 3 0a0b ff"      => :poke(3, [10, 11, 255])
   "check"               => :check
+  "seal"                => :seal
   "save"                => :save(none)
   "save new board"      => :save("new board")
   "quit"                => :quit
@@ -24,6 +25,7 @@ test "a mistyped command says what's wrong" {
     ("poke 4 abc", "usage: poke ADDRESS BYTES"),
     ("load", "usage: load FILE"),
     ("check cal", "usage: check"),
+    ("seal cal", "usage: seal"),
     ("quit now", "usage: quit"),
     ("load a\nquit", "give one command at a time"),
   )
@@ -43,6 +45,7 @@ fn completed(text: Str) -> Text {
 test completed {
   "wr"           => "[write]"
   "ch"           => "[check]"
+  "se"           => "[seal]"
   " read  ga"    => " read  [gain gate]"
   "write "       => "write [gain gate trim]"
   "write gate o" => "write gate [off on]"

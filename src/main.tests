@@ -78,7 +78,7 @@ test "what there is of a short or a blank image can be read" with scenarios {
 test "help lists the commands, with no image loaded" with scenarios {
   with_tool(() => {
     lines = run_command("v1", input: "help").stdout.lines().map(line => "{line.cut(' ').0}")
-    expect lines.join(" ") == "load fields read write dump poke check save help quit"
+    expect lines.join(" ") == "load fields read write dump poke check seal save help quit"
   })
 }
 
@@ -775,7 +775,7 @@ test "check judges the bytes as they stand, and stops a script unless all are ok
 }
 
 test "an image with no checksums doesn't pass, and nor does an erased chip" with scenarios {
-  command = "check"
+  command = each("check", "seal")
   with_checksums(() => {
     expect on_image("board", command) == refused("layout version 2 has no checksums")
     expect on_image("blank", command)
@@ -833,5 +833,126 @@ test "every save of a damaged or short image asks, even with no changes" with sc
     expect result.exit_code == 0
     expect result.stderr == warnings + "{warnings}Save anyway? [y/N]\n".repeat(2)
     expect read_file_bytes("out.bin") == read_file_bytes(name)
+  })
+}
+
+test "a patch is sealed from the inside out, and saved without a question" with scenarios {
+  with_checksums(() => {
+    result = on_image("good.bin", "write gain 2\nread cal\nseal\ncheck\nseal\nsave out.bin")
+    expect result.exit_code == 0 and result.stderr == ""
+    expect result.stdout.lines() == [
+      "wrote 2 bytes at 0x0012",
+      "  gain: 1.5 (0x3e00) -> 2 (0x4000)",
+      "cal = 0xbd3b",
+      "sealed body: 0x507ccbaa -> 0x2f45b867",
+      "sealed cal: 0xbd3b -> 0x7e32",
+      "id_sum: ok",
+      "body: ok",
+      "cal: ok",
+      "nothing to seal",
+      "saved out.bin (32 bytes)",
+    ]
+    expect read_file_bytes("out.bin")
+      == patched(good, 0x0e, [0x67, 0xb8, 0x45, 0x2f, 0x00, 0x40, 0x00, 0xb4, 0x7e, 0x32])
+  })
+}
+
+test "each type of checksum is sealed in its own byte order, at any page size" with scenarios {
+  page = each(16, 1, 3)
+  with_tool(() => {
+    places = [
+      "0x0a a sum8", "0x0b b crc8", "0x0c c crc16le", "0x0e d crc16be", "0x10 e crc32le",
+      "0x14 f crc32be",
+    ]
+    write_file("v4", "version 4\npage {page}\n{places.join(" 1 9\n")} 1 9")
+    write_file("image", "\u{4}123456789" + "\0".repeat(14))
+    expect run_command("v4 -i image", input: "seal\ny\nsave").exit_code == 0
+    expect read_file_bytes("image").map(bytes => codec.hex(bytes))
+      == "04313233343536373839" + "23f4b12929b12639f4cbcbf43926"
+  })
+}
+
+const seal_question =
+  "warning: this image's checksums weren't all ok when it was loaded.\n" + "Seal anyway? [y/N]\n"
+
+test "damage is only sealed after a yes, and then the shell doesn't ask again" with scenarios {
+  with_checksums(() => {
+    result = on_image("hurt.bin", "seal\nn\nseal\ny\nwrite gain 1.5\nseal\nsave out.bin")
+    expect result.exit_code == 0 and result.stderr == hurt_warnings + seal_question.repeat(2)
+    expect result.stdout.lines()[..3] == [
+      "nothing was written",
+      "sealed body: 0x507ccbaa -> 0x29f44bbc",
+      "sealed cal: 0xbd3b -> 0x8a0b",
+    ]
+    expect read_file_bytes("out.bin") == good
+
+    expect on_image("hurt.bin", "seal\n\nsave")
+      == CommandResult { exit_code: 1, stderr: "{hurt_warnings}{seal_question}{blank_error}" }
+    expect on_image("hurt.bin", "seal\ny").stderr
+      .ends_with("has unsaved changes; end with save or quit\n")
+    expect read_file_bytes("hurt.bin") == hurt
+  })
+}
+
+test "only a yes or a sound image ends the question about damage" with scenarios {
+  (name, script, asks) = each(
+    ("hurt.bin", "save out.bin\ny", true),
+    ("hurt.bin", "write gain 1.5\nseal\nsave", true),
+    ("hurt.bin", "write version 2\nsave\nwrite version 3", true),
+    ("hurt.bin", "write cal 0\nload good.bin\nn", true),
+    ("hurt.bin", "seal\ny\nload hurt.bin\ny", true),
+    ("good.bin", "load hurt.bin", true),
+    ("hurt.bin", "load good.bin", false),
+    ("hurt.bin", "seal\ny\nsave\nload hurt.bin", false),
+    ("board", "write version 3", false),
+  )
+  with_checksums(() => {
+    result =
+      on_image(name, "{script}\nwrite offset 1\nseal\n{if asks { "y\n" } else { "" }}check\nsave")
+
+    // A question that isn't expected would get `check` for its answer, and a stray y is no command.
+    expect result.exit_code == 0
+  })
+}
+
+test "at a terminal, a checksum that was spoiled on purpose is sealed without a question"
+    with scenarios {
+  with_checksums(() => {
+    process = start_command("v3 -i good.bin", has_terminal: true)
+    press(process, "write cal 65536\r", "from 0 to 65535\neeprom>")
+    press(process, "write body 0\r", "Write anyway? [y/N]")
+    press(process, "n\r", "nothing was written\neeprom>")
+    press(process, "write cal 0\r", "  cal: 0xbd3b -> 0x0000\neeprom>")
+    press(process, "ch\t\r", "should be 0xbd3b\nerror: not every checksum is ok\neeprom>")
+    expect screen(process).contains("id_sum: ok\nbody: bad, holds 0x507ccbaa but should be 0x")
+    press(process, "se\t\r", "eeprom> seal\nsealed cal: 0x0000 -> 0xbd3b\neeprom>")
+    press(process, "write version 9\r", "the only field is ver\nsion\neeprom>")  // At 80 columns.
+    for command in ["check", "seal"] {
+      press(
+        process,
+        "{command}\r",
+        "{command}\nerror: no layout was given for version 9, so there are no checksums\neeprom>",
+      )
+    }
+  })
+}
+
+test "at a terminal, a seal is refused if the image cuts off a checksum" with scenarios {
+  with_checksums(() => {
+    process = start_command("v3 -i short.bin", has_terminal: true)
+    press(process, "", "16-byte pages\nwarning: body: past the image's end\neeprom>")
+    press(
+      process,
+      "check\r",
+      "id_sum: ok\nbody: past the image's end\ncal: ok\nerror: not every checksum is ok\neeprom>",
+    )
+    press(process, "read body\r", "body = 0x507ccbaa\neeprom>")
+    press(process, "write gain 2\r", "2 (0x4000)\neeprom>")
+    press(
+      process,
+      "seal\r",
+      "seal\nerror: body runs past the end of the image, which has 24 bytes\neeprom>",
+    )
+    press(process, "read cal\r", "cal = 0xbd3b\neeprom>")
   })
 }

@@ -55,13 +55,13 @@ fn show_span(start: Int, end: Int) -> Text {
   }
 }
 
+fn show_change(change: Change) -> Text {
+  "{change.name}: {notation.show(change.before)} -> {notation.show(change.after)}"
+}
+
 fn change_lines(changes: [Change]) -> Text {
   if changes.is_empty() { return "  no field changes" }
-  changes
-    .map(
-      change => "  {change.name}: {notation.show(change.before)} -> {notation.show(change.after)}"
-    )
-    .join("\n")
+  changes.map(change => "  {show_change(change)}").join("\n")
 }
 
 pub fn wrap_warning(write: Write, changes: [Change]) -> Text {
@@ -94,4 +94,10 @@ pub fn finding_line(finding: Finding) -> Text {
 
 pub fn checksum_warnings(faults: [Finding]) -> Text {
   faults.map(fault => "warning: {finding_line(fault)}").join("\n")
+}
+
+pub const damage_warning = "warning: this image's checksums weren't all ok when it was loaded."
+
+pub fn seal_done(changes: [Change]) -> Text {
+  changes.map(change => "sealed {show_change(change)}").join("\n")
 }

@@ -13,8 +13,10 @@ import ./notation
 import ./pages { Write }
 import ./reports
 import ./rules
+import ./sealing
 
-pub type Shell { catalog: Catalog, pub readonly image: Image? = none }
+// `came_damaged` lasts from the load of an image with a fault until the user agrees to seal it.
+pub type Shell { catalog: Catalog, pub readonly image: Image? = none, came_damaged: Bool = false }
 
 pub type Next = carry_on | leave
 
@@ -73,6 +75,7 @@ pub fn Shell.load(edit self, file_name: Str) {
   // This refuses the load if it can't be printed, so the old image has to be there still.
   dialog.show_warning(reports.checksum_warnings(faults))
   @image = image
+  @came_damaged = not faults.is_empty()
 }
 
 fn Shell.show_field(self, name: Str) {
@@ -186,6 +189,30 @@ fn Shell.check(self) {
   }
 }
 
+fn Shell.seal(edit self) {
+  findings = @findings()
+  if findings.first_where(finding => finding.verdict == :past_the_end) is some(finding) {
+    fail past_the_end(finding.name, @loaded())
+  }
+
+  if findings.all(finding => finding.verdict == :ok) {
+    Console.print("nothing to seal")
+    return
+  }
+
+  if @came_damaged {
+    if not dialog.confirm(reports.damage_warning, "Seal anyway?") {
+      Console.print("nothing was written")
+      return
+    }
+
+    @came_damaged = false
+  }
+
+  edit image = @image else panic("an image is loaded")
+  Console.print(reports.seal_done(sealing.seal(edit image, @catalog.layout(image.version()))))
+}
+
 fn cannot_save(cause: io.Error) -> Refusal { Refusal { message: "can't save {cause.unquoted()}" } }
 
 fn Shell.save(edit self, chosen_name: Text?) {
@@ -224,7 +251,7 @@ pub fn Shell.refuse_if_unsaved(self) {
 
 pub fn Shell.run(edit self, command: Command) -> Next {
   // No command has a way around the warning.
-  claim never uses Image.apply except [Shell.submit]
+  claim never uses Image.apply except [Shell.submit, Shell.seal]
 
   // A write is made to the loaded image, at the page size of the layout that's in force for it.
   claim identical(@catalog, old @catalog)
@@ -321,6 +348,7 @@ pub fn Shell.run(edit self, command: Command) -> Next {
     :dump(span) => @dump(span)
     :poke(address, bytes) => @poke(address, bytes)
     :check => @check()
+    :seal => @seal()
     :save(file_name) => @save(file_name)
     :help => Console.print(commands.help())
     :quit => if @may_discard() { return :leave }
