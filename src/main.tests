@@ -956,3 +956,18 @@ test "at a terminal, a seal is refused if the image cuts off a checksum" with sc
     press(process, "read cal\r", "cal = 0xbd3b\neeprom>")
   })
 }
+
+test "mending a damaged version doesn't let a seal hide the rest of the damage" with scenarios {
+  (image, asks) = each(
+    (patched(hurt, 0, [0x83]), true),
+    (List.filled(32, u8(0xff)), true),
+    (patched(good, 0, [0x83]), false),
+  )
+  with_checksums(() => {
+    write_file("returned", image)
+    answers = if asks { "n\nseal\ny\n" } else { "" }
+    script = "write version 3\nwrite offset 1\nseal\n{answers}write gain 2\nseal\ncheck\nsave"
+    result = on_image("returned", script)
+    expect result.exit_code == 0 and result.stderr == seal_question.repeat(if asks { 2 } else { 0 })
+  })
+}

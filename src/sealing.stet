@@ -2,10 +2,27 @@
 import ./access { Change }
 import ./checksums
 import ./coverage
-import ./images { Image }
+import ./images { Image, Memory }
 import ./layouts { Field, Layout }
 import ./pages { PageSize, Write }
 import ./values { Value }
+
+// What's known of the state that an image was loaded in. If its version had no layout, that byte
+// may be part of the damage, so its bytes are kept to be judged once the version has been mended.
+pub type Arrival = trusted | damaged | unknown_version(Memory)
+
+// Whether a seal under this layout could hide damage that the image came with.
+pub fn Arrival.is_suspect(self, layout: Layout) -> Bool {
+  match self {
+    :trusted => false
+    :damaged => true
+    :unknown_version(memory) => {
+      var mended = copy memory
+      mended[0] = layout.version
+      not checksums.faults(mended, layout).is_empty()
+    }
+  }
+}
 
 // Sets the field by one device write for each page that it lies in, so that none of them wraps.
 fn store(edit image: Image, field: Field, value: Value, page_size: PageSize) {

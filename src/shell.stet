@@ -13,10 +13,10 @@ import ./notation
 import ./pages { Write }
 import ./reports
 import ./rules
-import ./sealing
+import ./sealing { Arrival }
 
-// `came_damaged` lasts from the load of an image with a fault until the user agrees to seal it.
-pub type Shell { catalog: Catalog, pub readonly image: Image? = none, came_damaged: Bool = false }
+// `arrival` is set by each load, and becomes :trusted once the user has agreed to seal damage.
+pub type Shell { catalog: Catalog, pub readonly image: Image? = none, arrival: Arrival = :trusted }
 
 pub type Next = carry_on | leave
 
@@ -74,8 +74,15 @@ pub fn Shell.load(edit self, file_name: Str) {
 
   // This refuses the load if it can't be printed, so the old image has to be there still.
   dialog.show_warning(reports.checksum_warnings(faults))
+  @arrival = if not @catalog.has(image.version()) {
+    :unknown_version(image.memory)
+  } else if faults.is_empty() {
+    :trusted
+  } else {
+    :damaged
+  }
+
   @image = image
-  @came_damaged = not faults.is_empty()
 }
 
 fn Shell.show_field(self, name: Str) {
@@ -200,13 +207,13 @@ fn Shell.seal(edit self) {
     return
   }
 
-  if @came_damaged {
+  if @arrival.is_suspect(@layout()) {
     if not dialog.confirm(reports.damage_warning, "Seal anyway?") {
       Console.print("nothing was written")
       return
     }
 
-    @came_damaged = false
+    @arrival = :trusted
   }
 
   edit image = @image else panic("an image is loaded")
