@@ -38,7 +38,7 @@ test "every field of a random layout file reads as a plain model does" (seed: u6
   expect layout.version == 7 and layout.page_size == model.page
   expect layout.fields.size == model.fields.size
 
-  memory = rng.bytes(8 * model.page + 80)
+  memory = rng.bytes(11 * model.page + 92)
   for i, expected in model.fields {
     field = layout.fields[i]
     expect field.name == expected.name and field.address == expected.address

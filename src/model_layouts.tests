@@ -8,6 +8,7 @@ pub type Shape =
   | flag(bit: Int)
   | text(size: Int)
   | bytes(size: Int)
+  | checksum(method: Text, first: Int, last: Int)
 
 pub data ModelField { name: Text, address: Int, shape: Shape }
 
@@ -25,6 +26,13 @@ pub fn ModelField.size(self) -> Int {
     :integer(size, _, _) | :text(size) | :bytes(size) => size
     :half(_) => 2
     :flag(_) => 1
+    :checksum(method, _, _) => if method.ends_with("8") {
+      1
+    } else if method.contains("16") {
+      2
+    } else {
+      4
+    }
   }
 }
 
@@ -44,6 +52,7 @@ pub fn ModelField.type_name(self) -> Text {
     :flag(bit) => "flag {bit}"
     :text(size) => "text {size}"
     :bytes(size) => "bytes {size}"
+    :checksum(method, first, last) => "{method} 0x{first.hex(4)} 0x{last.hex(4)}"
   }
 }
 
@@ -103,12 +112,73 @@ pub fn ModelField.spellings(self, memory: [u8]) -> List<Text> {
     :flag(bit) => [if Int(bytes[0]) / 2.pow(bit) % 2 == 1 { "on" } else { "off" }]
     :text(_) => [quoted(bytes)]
     :bytes(_) => [spaced_hex(bytes)]
+    :checksum(method, _, _) => [
+      "0x{u64(unsigned(bytes, method.ends_with("be"))).hex(2 * bytes.size)}",
+    ]
   }
 }
 
 pub fn ModelField.shown(self, memory: [u8]) -> Text {
   spellings = @spellings(memory)
   if spellings.size == 1 { spellings[0] } else { "{spellings[0]} ({spellings[1]})" }
+}
+
+// A CRC that isn't reflected, a bit at a time.
+fn high_crc(bytes: [u8], width: Int, polynomial: Int, start: Int) -> Int {
+  var register = start
+  for byte in bytes {
+    for bit in reverse 0..8 {
+      is_divided = (register >> (width - 1)) != Int((byte >> bit) & 1)
+      register = (register * 2 % 2.pow(width)) ^ if is_divided { polynomial } else { 0 }
+    }
+  }
+
+  register
+}
+
+fn zip_crc(bytes: [u8]) -> Int {
+  var register = 0xffff_ffff
+  for byte in bytes {
+    register ^= Int(byte)
+    for _ in 0..8 {
+      register = (register / 2) ^ if register % 2 == 1 { 0xedb8_8320 } else { 0 }
+    }
+  }
+
+  register ^ 0xffff_ffff
+}
+
+// The memory with just this checksum put right, or none if the memory cuts it or its range off.
+pub fn ModelField.put_right(self, memory: [u8]) -> List<u8>? {
+  :checksum(method, first, last) = @shape else panic("it's a checksum")
+  if not @is_in(memory) or last >= memory.size { return none }
+  bytes = memory[first..last + 1]
+  value = match method {
+    "sum8" => (256 - bytes.sum(byte => Int(byte)) % 256) % 256
+    "crc8" => high_crc(bytes, 8, 0x07, 0)
+    "crc16le" | "crc16be" => high_crc(bytes, 16, 0x1021, 0xffff)
+    else => zip_crc(bytes)
+  }
+
+  var right = copy memory
+  for i in 0..@size() {
+    at = @address + if method.ends_with("be") { @size() - 1 - i } else { i }
+    right[at] = u8(value / 256.pow(i) % 256)
+  }
+
+  right
+}
+
+// Each round puts at least one more checksum right for good, so this needs no order.
+pub fn sealed(memory: [u8], checksums: [ModelField]) -> List<u8> {
+  var result = copy memory
+  for _ in checksums {
+    for field in checksums {
+      if field.put_right(result) is some(right) { result = right }
+    }
+  }
+
+  result
 }
 
 pub fn pick<T: Copy>(edit rng: Rng, items: [T]) -> T {
@@ -125,13 +195,38 @@ fn random_shape(edit rng: Rng) -> Shape {
   }
 }
 
+const methods: List<Text> = ["sum8", "crc8", "crc16le", "crc16be", "crc32le", "crc32be"]
+
+// Gives each checksum a range, in a random order. A range stops short of the checksums that have
+// none yet, so there's no cycle. It may take in part of another, or run past the last field.
+fn choose_ranges(edit fields: List<ModelField>, end: Int, edit rng: Rng) {
+  var waiting =
+    List.filled_by(fields.size, i => i).filter(i => fields[i].shape is :checksum(_, _, _))
+  rng.shuffle(edit waiting)
+  while waiting.last() is some(i) {
+    taken =
+      waiting.flat_map(each => List.filled_by(fields[each].size(), at => fields[each].address + at))
+    first = pick(edit rng, List.filled_by(end, at => at).filter(at => not taken.has(at)))
+    limit = taken.filter(at => at > first).min() else end + 2
+    last = if rng.chance(0.6) { limit - 1 } else { rng.between(first, limit - 1) }
+    :checksum(method, _, _) = fields[i].shape else panic("it's a checksum")
+    fields[i].shape = :checksum(copy method, first, last)
+    _ = waiting.pop()
+  }
+}
+
 // Fields often touch, share a byte, or lie at or across the end of a page. Every layout uses the
 // same names, in other places and for other types.
 pub fn random_layout(edit rng: Rng) -> ModelLayout {
   page = pick(edit rng, [1, 2, 3, 4, 8, 16, 24, 32, 64, 128, 256])
   var fields: List<ModelField> = [model_version_field], free = 1
-  for i in 0..6 {
-    var field = ModelField { name: "f{i}", address: free, shape: random_shape(edit rng) }
+  var shapes = List.filled_by(6, _ => random_shape(edit rng))
+  for _ in 0..pick(edit rng, [0, 0, 1, 3, 3]) {
+    shapes.insert(rng.below(shapes.size + 1), :checksum(pick(edit rng, methods), 0, 0))
+  }
+
+  for i, shape in shapes {
+    var field = ModelField { name: "f{i}", address: free, shape }
     previous = fields[i]
     if field.shape is :flag(bit) and previous.shape is :flag(taken) and taken < bit {
       field.address = previous.address
@@ -143,6 +238,7 @@ pub fn random_layout(edit rng: Rng) -> ModelLayout {
     fields.push(field)
   }
 
+  choose_ranges(edit fields, free, edit rng)
   ModelLayout { page, fields }
 }
 

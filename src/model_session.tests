@@ -18,13 +18,16 @@ pub data Session {
   files: Map<Text, List<u8>> = Map(),
   file_name: Text = "",
   memory: List<u8> = [],
+  as_loaded: List<u8> = [],
+  has_agreed_to_seal: Bool = false,
   lines: List<Line> = [],
   questions: List<Question> = [],
 }
 
 const images: [Str] = ["a", "b", "c"]
 
-// Versions 1 to 3 each get a layout of their own. An image may be too short for some of them.
+// Versions 1 to 3 each get a layout of their own. An image may be too short for some of them, and
+// its checksums may be wrong.
 pub fn Session.new(seed: u64, makes_mistakes: Bool) -> Session {
   var session = Session { rng: random.new(seed), makes_mistakes }, longest = 1
   for version in u8(1)..=3 {
@@ -36,7 +39,12 @@ pub fn Session.new(seed: u64, makes_mistakes: Bool) -> Session {
 
   for i, name in images {
     size = if session.rng.chance(0.3) { session.rng.below(longest) } else { longest }
-    session.files[name] = concat([[u8(i + 1)], session.random_bytes(size)])
+    var image = concat([[u8(i + 1)], session.random_bytes(size)])
+    if session.rng.chance(0.6) {
+      image = model_layouts.sealed(image, session.checksums(image[0]))
+    }
+
+    session.files[name] = image
   }
 
   session
@@ -82,6 +90,31 @@ fn Session.ask(edit self, question: Str) -> Bool? {
 
 fn Session.fields(self) -> List<ModelField> {
   @layouts.get(@memory[0])?.fields else [model_version_field]
+}
+
+fn Session.checksums(self, version: u8) -> List<ModelField> {
+  layout = @layouts.get(version) else return []
+  layout.fields.filter(field => field.shape is :checksum(_, _, _))
+}
+
+// The lines of `check`.
+fn Session.verdicts(self, memory: [u8]) -> List<Text> {
+  @checksums(memory[0]).map(field => {
+    right = field.put_right(memory) else return "{field.name}: past the image's end"
+    if right == memory { return "{field.name}: ok" }
+    "{field.name}: bad, holds {field.shown(memory)} but should be {field.shown(right)}"
+  })
+}
+
+fn Session.faults(self, memory: [u8]) -> List<Text> {
+  @verdicts(memory).filter(line => not line.ends_with(": ok"))
+}
+
+// Returns whether there was anything to warn of.
+fn Session.warn_of_faults(edit self) -> Bool {
+  faults = @faults(@memory)
+  for fault in faults { @add(:error, "warning: {fault}") }
+  not faults.is_empty()
 }
 
 fn Session.status(self) -> Text {
@@ -208,6 +241,10 @@ fn Session.write_misfit(edit self, field: ModelField) {
       "ab".repeat(if is_above or size == 1 { size + 1 } else { size - 1 }),
       "exactly {bytes_text(size)} in hex, two digits for each",
     )
+    :checksum(_, _, _) => (
+      "{if is_above { 256.pow(field.size()) } else { -1 }}",
+      "a whole number from 0 to {256.pow(field.size()) - 1}",
+    )
   }
 
   @refuse("write {field.name} {value}", "{field.name} takes {takes}")
@@ -215,7 +252,7 @@ fn Session.write_misfit(edit self, field: ModelField) {
 
 // Names a field that only other layouts have, or that the image is too short for.
 fn Session.name_missing_field(edit self) {
-  name = "f{@rng.below(7)}"
+  name = "f{@rng.below(10)}"
   command = if @rng.chance(0.5) { "read {name}" } else { "write {name} 01" }
   match @fields().first_where(field => field.name == name) {
     none => @refuse(command, "there's no field '{name}' under version {@memory[0]}")
@@ -241,6 +278,65 @@ fn Session.list_fields(edit self) {
   for row in unicode.format_table(rows, []).lines() { @add(:output, row) }
 }
 
+// Returns false, after trying the command, if the version has nothing to check or to seal.
+fn Session.has_checksums_for(edit self, command: Str) -> Bool {
+  version = @memory[0]
+  if not @checksums(version).is_empty() { return true }
+  if @layouts.has(version) {
+    @refuse(command, "layout version {version} has no checksums")
+  } else {
+    @refuse(command, "no layout was given for version {version}, so there are no checksums")
+  }
+
+  false
+}
+
+fn Session.check(edit self) {
+  is_sound = @faults(@memory).is_empty()
+  if not @has_checksums_for("check") or not (is_sound or @makes_mistakes) { return }
+  @add(:command, "check")
+  for line in @verdicts(@memory) { @add(:output, line) }
+  if not is_sound { @add(:error, "error: not every checksum is ok") }
+}
+
+// An image that came with no layout is judged under the version that it has now.
+fn Session.came_damaged(self) -> Bool {
+  version = if @layouts.has(@as_loaded[0]) { @as_loaded[0] } else { @memory[0] }
+  not @faults(concat([[version], @as_loaded[1..]])).is_empty()
+}
+
+fn Session.seal(edit self) {
+  if not @has_checksums_for("seal") { return }
+  checksums = @checksums(@memory[0])
+  if checksums.first_where(field => field.put_right(@memory) is none) is some(field) {
+    @refuse("seal", @past_the_end(field.name))
+    return
+  }
+
+  @add(:command, "seal")
+  after = model_layouts.sealed(@memory, checksums)
+  if after == @memory {
+    @add(:output, "nothing to seal")
+    return
+  }
+
+  if @came_damaged() and not @has_agreed_to_seal {
+    @add(:error, "warning: this image's checksums weren't all ok when it was loaded.")
+    @has_agreed_to_seal = @ask("Seal anyway?") else return
+    if not @has_agreed_to_seal {
+      @add(:output, "nothing was written")
+      return
+    }
+  }
+
+  for field in checksums {
+    (was, now) = (field.shown(@memory), field.shown(after))
+    if was != now { @add(:output, "sealed {field.name}: {was} -> {now}") }
+  }
+
+  @memory = after
+}
+
 fn Session.may_discard(edit self) -> Bool {
   if @memory == (@files.get(@file_name) else []) { return true }
   @add(:error, "warning: {@file_name} has unsaved changes.")
@@ -256,12 +352,28 @@ fn Session.load(edit self, name: Str) {
   }
 
   @memory = contents
+  @as_loaded = @memory
+  @has_agreed_to_seal = false
   @file_name = name
   @add(:output, "loaded {name} ({bytes_text(@memory.size)}): {@status()}")
+  _ = @warn_of_faults()
 }
 
 fn Session.save(edit self, chosen_name: Str) {
   @add(:command, "save {chosen_name}")
+  if @warn_of_faults() {
+    is_yes = @ask("Save anyway?") else return
+    if not is_yes {
+      @add(:output, "nothing was saved")
+      return
+    }
+  }
+
+  if chosen_name == "no/folder" {
+    @add(:error, "error: can't save no/folder: no such file or folder")
+    return
+  }
+
   name = if chosen_name == "" { copy @file_name } else { "{chosen_name}" }
   if name != @file_name and @files.has(name) {
     @add(:error, "warning: {name} already exists.")
@@ -279,7 +391,7 @@ fn Session.save(edit self, chosen_name: Str) {
 
 fn Session.step(edit self) {
   field = pick(edit @rng, @fields().filter(each => each.is_in(@memory)))
-  match @rng.below(18) {
+  match @rng.below(22) {
     0..=4 => {
       @write(field)
       if @fields().has(field) { @read(field) }
@@ -291,8 +403,10 @@ fn Session.step(edit self) {
     11 => @write_misfit(field)
     12 | 13 => @name_missing_field()
     14 => if @makes_mistakes { @load("missing") }
-    15 => @refuse("save no/folder", "can't save no/folder: no such file or folder")
+    15 => if @makes_mistakes { @save("no/folder") }
     16 => @list_fields()
+    17 => @check()
+    18..=20 => @seal()
     else => @save(pick(edit @rng, ["", "", "a", "b", "new"]))
   }
 }
@@ -301,7 +415,7 @@ fn Session.step(edit self) {
 pub fn Session.play(edit self, step_count: Int) {
   @load(pick(edit @rng, images))
   for _ in 0..step_count { @step() }
-  @save("last")
+  while @file_name != "last" { @save("last") }
 }
 
 // Puts a line that's no answer after one of a script's questions, if it has any. The rest of the
@@ -341,7 +455,7 @@ test "the sessions reach every kind of event" {
   var text = ""
   for seed in u64(0)..30 {
     var session = Session(seed, true)
-    session.play(40)
+    session.play(50)
     text.add(session.screen())
   }
 
@@ -369,6 +483,19 @@ test "the sessions reach every kind of event" {
     "can't save",
     "expected y or n",
     "(wraps)",
+    ": ok",
+    ": bad, holds",
+    ": past the image's end",
+    "not every checksum is ok",
+    "has no checksums",
+    "so there are no checksums",
+    "nothing to seal",
+    "eeprom> sealed",
+    "Seal anyway? [y/N]\nsealed",
+    "Seal anyway? [y/N]\nnothing was written",
+    "Save anyway? [y/N]\nsaved",
+    "Save anyway? [y/N]\nnothing was saved",
+    "Save anyway? [y/N]\nwarning: ",
   ] {
     expect text.contains(event)
   }
