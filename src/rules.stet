@@ -9,6 +9,7 @@ import ./images { Destination, Image, Memory }
 import ./layouts { Field }
 import ./notation
 import ./pages { Write }
+import ./sealing { Arrival }
 import ./values { Value }
 
 // Whether the write is made at the page size that the layout for the image's first byte gives.
@@ -82,6 +83,38 @@ pub spec fn has_checksums(catalog: Catalog, memory: Memory) -> Bool {
 pub spec fn is_sound(catalog: Catalog, memory: Memory) -> Bool {
   layout = catalog.by_version.get(memory[0]) else return true
   checksums.are_all_ok(memory, layout)
+}
+
+// Whether there are checksums to seal, and the image has all of each one and of its range.
+pub spec fn is_sealable(catalog: Catalog, memory: Memory) -> Bool {
+  layout = catalog.by_version.get(memory[0]) else return false
+  has_checksums(catalog, memory) and every field in layout.fields {
+    if field.kind is :checksum(checksum) {
+      field.end() <= memory.size and checksum.last < memory.size
+    }
+  }
+}
+
+// Whether `now` is `was` with every checksum ok, and no other byte changed.
+pub spec fn is_sealed(catalog: Catalog, was: Memory, now: Memory) -> Bool {
+  layout = catalog.by_version.get(was[0]) else return false
+  now[0] == was[0] and is_sound(catalog, now) and sealing.differ_only_in_checksums(was, now, layout)
+}
+
+// What the shell has to remember of an image that it has just loaded.
+pub spec fn arrival_of(catalog: Catalog, memory: Memory) -> Arrival {
+  if catalog.by_version.get(memory[0]) is none { return :unknown_version(memory) }
+  if is_sound(catalog, memory) { :trusted } else { :damaged }
+}
+
+// Whether the image came with damage that a seal under its present version could hide.
+pub spec fn came_damaged(arrival: Arrival, catalog: Catalog, memory: Memory) -> Bool {
+  layout = catalog.by_version.get(memory[0]) else return false
+  match arrival {
+    :trusted => false
+    :damaged => true
+    :unknown_version(loaded) => not checksums.are_all_ok(loaded.with_item_at(0, memory[0]), layout)
+  }
 }
 
 // Whether a save there can destroy nothing: there's no file, or it's the image's own, as it was

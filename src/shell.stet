@@ -61,6 +61,15 @@ fn cannot_load(cause: io.Error) -> Refusal { Refusal { message: "can't load {cau
 
 // This reads a pipe too, as in `--image <(xxd -r dump)`, but the command doesn't.
 pub fn Shell.load(edit self, file_name: Str) {
+  // Damage is warned of, and remembered.
+  claim if succeeds {
+    @image is some(image)
+      and @arrival == rules.arrival_of(@catalog, image.memory)
+      and dialog.show_warning(
+        reports.checksum_warnings(checksums.faults(image.memory, @catalog.layout(image.memory[0])))
+      ) returned _
+  }
+
   image = Image.load(file_name) catch e {
     fail match e {
       io.Error(cause) => cannot_load(cause)
@@ -256,19 +265,25 @@ pub fn Shell.refuse_if_unsaved(self) {
   }
 }
 
+spec fn has_agreed_to_seal() -> Bool {
+  dialog.confirm(reports.damage_warning, "Seal anyway?") returned true
+}
+
 pub fn Shell.run(edit self, command: Command) -> Next {
-  // No command has a way around the warning.
+  // No command has a way around the warning. A seal needs none, since its writes don't wrap.
   claim never uses Image.apply except [Shell.submit, Shell.seal]
 
   // A write is made to the loaded image, at the page size of the layout that's in force for it.
   claim identical(@catalog, old @catalog)
   claim before Image.apply(image, write) {
-    old @image == image and rules.has_layouts_page_size(write, old @catalog, image.memory)
+    old @image is some(was)
+      and rules.has_layouts_page_size(write, old @catalog, was.memory)
+      and if command is :seal { not pages.crosses_boundary(write) } else { image == was }
   }
 
   // A write that's asked for is carried out just as the device would, unless it crosses a page
-  // boundary and gets no yes. Nothing else but a load changes a byte.
-  claim if command is not :load(_) and old @image is some(was) {
+  // boundary and gets no yes. Nothing else but a load or a seal changes a byte.
+  claim if command is not :load(_) | :seal and old @image is some(was) {
     @image is some(now) and match rules.requested_write(command, @catalog, was.memory) {
       some(write) if not pages.crosses_boundary(write) or dialog.confirm returned true =>
         succeeds and pages.is_carried_out(write, was.memory, now.memory)
@@ -291,6 +306,34 @@ pub fn Shell.run(edit self, command: Command) -> Next {
       == (old @image is some(was)
         and rules.has_checksums(@catalog, was.memory)
         and rules.is_sound(@catalog, was.memory))
+  }
+
+  // A seal leaves every checksum ok and every other byte as it was, unless it gets a no. It's only
+  // refused if there's nothing that it could seal, or its question gets no answer.
+  claim if command is :seal and old @image is some(was) {
+    fails == (not rules.is_sealable(@catalog, was.memory) or dialog.confirm failed)
+      and @image is some(now)
+      and if fails or dialog.confirm returned false {
+        now.memory == was.memory
+      } else {
+        rules.is_sealed(@catalog, was.memory, now.memory)
+      }
+  }
+
+  // Damage that an image came with is only sealed after a warning and a yes.
+  claim before Image.apply(_, _) {
+    if command is :seal
+        and old @image is some(was)
+        and rules.came_damaged(old @arrival, old @catalog, was.memory) {
+      has_agreed_to_seal()
+    }
+  }
+
+  // And nothing makes the shell forget that damage but such a yes, or another image.
+  claim if Shell.load returned _ {
+    @image is some(now) and @arrival == rules.arrival_of(@catalog, now.memory)
+  } else {
+    @arrival == if has_agreed_to_seal() { :trusted } else { old @arrival }
   }
 
   // Only `save` changes a file: the one that it names, or else the image's own. If that could
