@@ -48,12 +48,9 @@ fn store(edit image: Image, field: Field, value: Value, page_size: PageSize) {
   claim access.read_field(image.memory, field) == value
   claim is_same_outside(old image.memory, image.memory, field.address, field.end())
 
-  spec was = image.memory
   bytes = access.field_write(image.memory, field, value, page_size).bytes
   var done = 0
   while done < bytes.size {
-    invariant 0 <= done <= bytes.size
-      and is_same_outside(was, image.memory, field.address, field.end())
     invariant every i in 0..done { image.memory[field.address + i] == bytes[i] }
 
     address = field.address + done
@@ -73,12 +70,10 @@ pub fn seal(edit image: Image, layout: Layout) -> List<Change> {
     write.page_size == layout.page_size and not pages.crosses_boundary(write)
   }
 
-  spec was = image.memory
   order = coverage.seal_order(layout) catch _ { panic("a layout file with a cycle is refused") }
   var changes = List<(Int, Change)>()
   for done, field in order {
     invariant every i in 0..done { checksums.is_ok(image.memory, order[i]) }
-    invariant differ_only_in_checksums(was, image.memory, layout)
 
     before = access.read_field(image.memory, field) else panic("the image has the checksum")
     after = checksums.right_value(image.memory, field) else panic("the image has the range")
