@@ -126,6 +126,17 @@ fn missing(line: Str) -> BadLayout {
   BadLayout { line_number: none, message: "there's no '{line}' line" }
 }
 
+fn cycle_message(cycle: coverage.Cycle) -> Text {
+  through: Text = match cycle.through {
+    [] => ""
+    [only] => ", through {only}"
+    [first, second] => ", through {first} and {second}"
+    [first, ..] => ", through {first} and {cycle.through.size - 1} others"
+  }
+
+  "{cycle.name} covers itself{through}"
+}
+
 pub fn parse(contents: [u8]) -> Layout {
   // Bytes that aren't UTF-8 are harmless in a comment, and are refused anywhere else.
   text = contents.utf8_lossy()
@@ -146,11 +157,7 @@ pub fn parse(contents: [u8]) -> Layout {
   }
 
   _ = coverage.seal_order(layout) catch e {
-    through = if e.through.is_empty() { "" } else { ", through {e.through.join(" and ")}" }
-    fail BadLayout {
-      line_number: draft.fields.get(e.name)?.0,
-      message: "{e.name} covers itself{through}",
-    }
+    fail BadLayout { line_number: draft.fields.get(e.name)?.0, message: cycle_message(e) }
   }
 
   layout
