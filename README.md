@@ -36,6 +36,8 @@ Tab completes commands and field names, and the arrow keys bring back earlier li
 | `write FIELD VALUE` | Sets a field, in one device write. |
 | `dump [ADDRESS COUNT]` | Shows bytes in hex, or the whole image. |
 | `poke ADDRESS BYTES` | Writes hex bytes, in one device write. Two pokes can set a field that lies across pages. |
+| `check` | Says whether each checksum is ok, and is an error unless they all are. |
+| `seal` | Sets every checksum to its right value. |
 | `save [FILE]` | Saves the image. Until then, no file changes. |
 | `help`, `quit` | |
 
@@ -67,14 +69,55 @@ There's one file for each version. It gives the version, the page size, and a li
 | `text LENGTH`, padded with zeros | `SN-0042`, or in quotes with `\"`, `\\` and `\xNN` |
 | `bytes LENGTH` | `02 00 5e 10 0a 07` |
 
+## Checksums
+A checksum is a field, `ADDRESS NAME TYPE FIRST LAST`, that covers the bytes at addresses FIRST to LAST, both included. Its range may include other checksums, but no byte of itself, even through those.
+
+    0x0e  body  crc32le 0x12 0x1f
+    0x16  cal   crc16be 0x12 0x15
+
+| Type | Method | For the text 123456789 |
+|-|-|-|
+| `sum8` | Brings the bytes' sum to 0, modulo 256 | 0x23 |
+| `crc8` | Polynomial 0x07, starting at 0, not reflected or inverted | 0xf4 |
+| `crc16le`, `crc16be` | Polynomial 0x1021, starting at 0xffff, not reflected or inverted | 0x29b1 |
+| `crc32le`, `crc32be` | As in zip files | 0xcbf43926 |
+
+`write` and `poke` never update a checksum, so seal a patch before you save it:
+
+    out/eeprom examples/checksums/v3.layout
+
+```
+eeprom> load examples/checksums/good.bin
+loaded examples/checksums/good.bin (32 bytes): layout version 3, with 16-byte pages
+eeprom> write gain 2
+wrote 2 bytes at 0x0012
+  gain: 1.5 (0x3e00) -> 2 (0x4000)
+eeprom> seal
+sealed body: 0x507ccbaa -> 0x2f45b867
+sealed cal: 0xbd3b -> 0x7e32
+eeprom> check
+id_sum: ok
+body: ok
+cal: ok
+eeprom> save patched.bin
+saved patched.bin (32 bytes)
+```
+
+A load warns of each checksum that isn't ok. Sealing such an image would hide its damage, so `seal` then asks first, until you've said yes once. It also asks if the image came with a version that has no layout, and mending that byte alone wouldn't have made its checksums ok. `save` warns and asks whenever a checksum isn't ok. To make a bad image on purpose, `write` a checksum like an unsigned number.
+
+A seal does a checksum that's covered before one that covers it, with one device write for each page, so it never wraps. It's refused if the image cuts off a checksum or its range. Both `check` and `seal` are refused if the version has no checksums, or no layout.
+
 ## What's proved
 Most of these are claims of `Shell.run`, which carries out every command (src/shell.stet), and of what it calls. No other code calls the image's one write method, or changes a file. The proofs start from a parsed command and parsed layouts, so reading a command line or a layout file, page size included, is only tested.
 
-- **Where bytes land.** A `write` or a `poke` puts byte i at the page's start plus (a + i) modulo the page size, and changes no other byte. Where a long write lands on a byte twice, the later one stays. The page size is that of the layout for the image's first byte, as the command begins. No other command but `load` changes a byte.
+- **Where bytes land.** A `write` or a `poke` puts byte i at the page's start plus (a + i) modulo the page size, and changes no other byte. Where a long write lands on a byte twice, the later one stays. The page size is that of the layout for the image's first byte, as the command begins. No other command but `load` and `seal` changes a byte.
 - **The warning.** A write that crosses a page boundary is made only after each line of its warning has been printed, and the answer was yes. Printed means written to standard error without a failure, or sent to standard output if that alone leads to the terminal that you type at (src/dialog.stet). Any other valid write is made without a question. The list of changes that the warning is built from leaves out no field that the image has all of. That it lists nothing else is only tested, and so are the warning's words, and reading the answer from the input.
 - **No overlap.** No bit belongs to two fields of one layout (src/layouts.stet). How many bytes each type takes is only tested, and so is that names are unique.
 - **Reading back.** After a `write` that didn't wrap, `read` of that name prints the value written, even if it's the version. The other fields of that layout hold what they did. How a value is spelled, when it's typed or shown, is only tested.
-- **Values.** A field's bytes stand for its value in the byte order and sign that its type gives (src/values.stet). Once it's been read from the line, a whole number, a text or a list of bytes is stored whole or refused, and is never cut down (src/notation.stet).
+- **Values.** A field's bytes stand for its value in the byte order and sign that its type gives (src/values.stet). Once it's been read from the line, a whole number, a checksum, a text or a list of bytes is stored whole or refused, and is never cut down (src/notation.stet).
+- **Checking.** `check` succeeds just if the image's version has checksums, the image has all of each one and its range, and each holds the value worked out for that range (src/checksums.stet). A `sum8` brings the sum to 0. That the CRCs are the ones in the table is only tested, and so are the lines that `check` and `seal` print.
+- **Sealing.** After a `seal` that wasn't refused or declined, every checksum is ok, and no byte outside the checksums has changed (src/sealing.stet). None of its writes crosses a page boundary. It's only refused if there are no checksums, one is cut off, or its question can't be asked or gets no answer. That a layout is refused just if a checksum covers itself is only tested.
+- **Damage.** An image with a checksum that isn't ok under its current version is only saved after a warning and a yes. One that had such a checksum when it was loaded gets a warning then, and is only sealed after another warning and a yes. Nothing but that yes or another load makes the shell forget. An image that came with no layout takes that yes too, if its bytes as loaded aren't all ok with its present version put in. The warnings at a load and a save are built from a list that leaves out no such checksum. Their words are only tested, and so is that a sound image gets neither question.
 - **Files.** `load` gives the bytes that were read from the named file. Only `save` changes a file, and all it does is hand the whole image to the library's safe replace. That takes a yes, unless the file was missing, or was the image's own and unchanged. A `load`, and the look at what a `save` would overwrite, read no more than 64 MiB, and never what was just seen to be a pipe or a device. What a crash or a second shell does to a save is only tested.
 - **Unsaved changes.** `load` and `quit` only drop them after a yes, and the end of the input is refused unless it comes twice in a row (src/main.stet). That the shell then stays, or that a script exits with 1, is only tested, as are Ctrl-C and the words of the warnings about files and unsaved changes.
 - **A script's answers.** A script only gets past a question if the one line that it then reads is y, yes, n or no (src/dialog.stet). Otherwise that command changes no file, no more lines are read, and the loop over commands ends with 1 or fails (src/main.stet). That the program then exits with 1, that those four answers are always accepted, and the error's words are only tested.
@@ -83,6 +126,7 @@ Most of these are claims of `Shell.run`, which carries out every command (src/sh
 ## What's checked at run time, or only tested
 - That a value fits its field, and that a write lands inside the image, are checked on every write.
 - Half-precision decimals are tested on every finite value, and on both sides of every midpoint.
+- The CRCs are tested on the table's values and against a model that works a bit at a time. A script compares the 16-bit and 32-bit ones with Python's, and seals a 64 MiB image, a chain of 262,000 checksums, and 20,000 that each cover all the later ones.
 - Saving is tested against kills, power cuts, failing disks and a second shell.
-- Generated sessions are compared with a model of the specification, in every line that's printed and every file that's saved (src/model_session.tests). Each has three random layouts, with fields of every type and pages of 1 to 256 bytes, and switches among them by loads and writes. At a terminal, they include refused commands. Scripts are also run with a blank line, or another that's no answer, after a random question.
+- Generated sessions are compared with a model of the specification, in every line that's printed and every file that's saved (src/model_session.tests). Each has three random layouts, with fields and checksums of every type and pages of 1 to 256 bytes, and switches among them by loads and writes. At a terminal, they include refused commands. Scripts are also run with a blank line, or another that's no answer, after a random question.
 - Completion and `dump` are tested on examples. Scripts try the built program at a real terminal, with standard error redirected or full, on a 512 KB image with 262,000 fields, and on one of 64 MiB.
