@@ -1,8 +1,7 @@
 # Notes
 
 ## Open questions about the spec
-1. Should a seal ask when the image came with a version that has no layout? Such an image gets no warning at its load, since it has no checksums yet. But the version byte may be part of the damage, and `write version 3` and `seal` would then hide the rest. To keep rule 11, that seal asks, unless the bytes as loaded were all ok with just the version put right. So the first seal of an erased chip asks too.
-2. Should a seal ask after a move from one known version to another? It doesn't, if the load gave no warning, since that's how a board is upgraded. So if damage turned the version into another known one, whose checksums are all ok or which has none, the shell can't tell that there was any.
+1. Should a copy from a damaged image be just like a `write`? The ticket says that every copy is, but a `seal` would then hide that damage with no warning at all, against rule 11. So if a checksum that covers the field in FILE isn't ok, the copy warns of it, and the next seal asks. Damage elsewhere in FILE isn't copied, and gets neither.
 
 ## Rules that must always hold
 1. A write puts each byte where the device would: byte i goes to the page's start plus (a + i) modulo the page size. No other byte changes.
@@ -16,6 +15,8 @@
 9. Right after a seal, every checksum is ok, and no byte outside the checksums has changed. A seal never wraps.
 10. An image with a checksum that isn't ok is never saved until I've been warned and have said yes.
 11. Damage that an image came with is never sealed until I've been warned and have said yes.
+12. After a copy that didn't wrap, the field reads as the value that FILE holds, and every other field reads as it did.
+13. A copy changes no file.
 
 ## Other rules
 - The layout version is the image's first byte alone.
@@ -33,12 +34,16 @@
 - A checksum is ok only if the image has all of its bytes and its range, and it holds the right value for the bytes as they stand, even if one that it covers is bad. One whose range alone is cut off can still be read and written.
 - `check` and `seal` are refused if the current version has no checksums, or no layout. `seal` is also refused, with no question, if a checksum is past the image's end.
 - Only a yes to `Seal anyway?`, or loading a sound image, ends that question. Saving the image, mending it by hand and changing its version don't. A seal with nothing to change never asks.
+- An image whose version has no layout gets no warning at its load. Once it has a known version, a seal asks, unless the bytes as loaded were all ok with just that version put in. So the first seal of an erased chip asks too.
+- A move from one known version to another doesn't make a seal ask, since that's how a board is upgraded.
+- A copy of a damaged value warns only if the value fits, and before any question about wrapping. Once it's written, seals ask as they do for a damaged image, even if there was a yes before the copy.
+- A copy looks for the field in the loaded image before it reads FILE. A value that doesn't fit gets `write`'s refusal, which doesn't name FILE.
 - `Save anyway?` is asked at every save of an image whose checksums aren't all ok under its current version, before the file is looked at.
 - A file name or a value is the rest of the line, including any `#`, and `~` isn't expanded. Only a line that starts with `#` is a comment. A paste of several lines is refused.
 - At a terminal, Enter alone, Ctrl-C and Ctrl-D answer a question with no, except that a dumb terminal takes Ctrl-D as an error.
 - A script's answer is a blank line if it has only white space, of any kind, such as a no-break space. Between commands, a line is skipped if it has only spaces, tabs, carriage returns or form feeds.
 - `save FILE` makes that the image's file from then on. Saving asks first if the file exists under another name than the image's, or has changed since it was loaded or saved. A save follows a symbolic link, but another hard link to the file keeps the old bytes.
-- No file of more than 64 MiB is loaded or overwritten. `load` and `save` also refuse a pipe or a device, but `--image` may be a pipe.
+- No file of more than 64 MiB is loaded, copied from or overwritten. `load`, `copy` and `save` also refuse a pipe or a device, but `--image` may be a pipe.
 - With unsaved changes, `load` and `quit` ask first. The end of a script is then an error, and Ctrl-D warns once and leaves if it's pressed again before any other line.
 - At a terminal, Ctrl-C doesn't end the shell, and doesn't stop a command that's running. Killing the shell, closing the terminal, or closing a pipe that it prints to ends it without saving.
 - Warnings, questions and errors go to standard error. If only that is redirected from the terminal, they're shown on the terminal too. A command whose warning can't be printed is refused.

@@ -50,6 +50,7 @@ The exit code is 1 after such an error, and 2 if the arguments, a layout or the 
 ## Limits
 - A layout version is one byte, from 0 to 255. If your images have a wider one, only its first byte chooses the layout.
 - An image has at most 64 MiB. A larger file is neither loaded nor overwritten.
+- If damage turned an image's version into another known one, whose checksums are all ok or which has none, the shell can't tell. A seal doesn't ask after a move from one known version to another, since that's how a board is upgraded.
 
 ## Layout files
 There's one file for each version. It gives the version, the page size, and a line of `ADDRESS NAME TYPE` for each field, in any order. Byte 0 is always the field `version`.
