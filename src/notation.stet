@@ -149,9 +149,8 @@ pub fn is_printable(byte: u8) -> Bool { byte is ' '..='~' }
 
 // Hides only the padding. Whatever follows a zero in a damaged text is still shown.
 fn show_text(bytes: [u8]) -> Text {
-  end = (bytes.find_last_where(byte => byte != 0) else -1) + 1
   var text = "\""
-  for byte in bytes[..end] {
+  for byte in values.without_padding(bytes) {
     if byte is '"' | '\\' { text.push('\\') }
     if is_printable(byte) { text.push(byte) } else { text.add("\\x{byte.hex(2)}") }
   }

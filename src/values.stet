@@ -75,6 +75,41 @@ pub fn Kind.can_hold(self, value: Value) -> Bool {
   }
 }
 
+// A value can only be copied between fields of one sort.
+pub table Sort | description: Str {
+  integer      | "a whole number"
+  half         | "a half-precision number"
+  flag         | "a flag"
+  text         | "a text"
+  bytes        | "a list of bytes"
+  checksum     | "a checksum"
+}
+
+pub table sort_of(kind: Kind) -> Sort {
+  :integer(_)  => :integer
+  :half(_)     => :half
+  :flag(_)     => :flag
+  :text(_)     => :text
+  :bytes(_)    => :bytes
+  :checksum(_) => :checksum
+}
+
+pub fn without_padding(text: [u8]) -> [u8] {
+  text[..(text.find_last_where(byte => byte != 0) else -1) + 1]
+}
+
+// Returns another field's value as this kind holds it, or none if it doesn't fit.
+pub fn Kind.fit(self, value: Value) -> Value? {
+  if self is :text(length) and value is :text(bytes) {
+    var padded = copy without_padding(bytes)
+    if padded.size > length { return none }
+    padded.grow_to(length, 0)
+    return :text(padded)
+  }
+
+  if @can_hold(value) { value } else { none }
+}
+
 // The number that the bytes are the digits of, in base 256.
 spec fn number_in(bytes: [u8], order: ByteOrder) -> Int {
   if bytes.size == 0 { return 0 }

@@ -50,3 +50,25 @@ test "an integer holds just its range" {
   expect kind.can_hold(:integer(lowest)) and kind.can_hold(:integer(highest))
   expect not kind.can_hold(:integer(lowest - 1)) and not kind.can_hold(:integer(highest + 1))
 }
+
+fn fitted(kind: Kind, value: Value) -> Text { stored(kind, kind.fit(value) else return "refused") }
+
+test fitted {
+  signed(:bits16, :big), :integer(-3)                       => "fffd"
+  unsigned(:bits8, :little), :integer(255)                  => "ff"
+  unsigned(:bits8, :little), :integer(256)                  => "refused"
+  unsigned(:bits64, :little), :integer(-1)                  => "refused"
+  signed(:bits64, :little), :integer(0x8000_0000_0000_0000) => "refused"
+  :half(:big), :half(F16.from_bits(0x7c01))                 => "7c01"
+  :half(:big), :half(F16.from_bits(0x8000))                 => "8000"
+  :flag(3), :flag(true)                                     => "5d"
+  :text(4), :text("ab".bytes)                               => "61620000"
+  :text(2), :text("ab\0\0".bytes)                           => "6162"
+  :text(1), :text("\0\0".bytes)                             => "00"
+  :text(3), :text("\0a \0".bytes)                           => "006120"
+  :text(2), :text("a\0b".bytes)                             => "refused"
+  :bytes(2), :bytes([1, 0])                                 => "0100"
+  :bytes(1), :bytes([1, 0])                                 => "refused"
+  :bytes(3), :bytes([1, 0])                                 => "refused"
+  :bytes(2), :text([1, 0])                                  => "refused"
+}
