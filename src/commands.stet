@@ -11,6 +11,7 @@ pub table Verb | operands: Str     | purpose: Str {
   fields       | ""                | "list every field, with its place and its value"
   read         | "FIELD"           | "show a field's value"
   write        | "FIELD VALUE"     | "set a field"
+  copy         | "FIELD FILE"      | "set a field to the value that it has in another image"
   dump         | "[ADDRESS COUNT]" | "show bytes in hex, or the whole image"
   poke         | "ADDRESS BYTES"   | "write hex bytes at an address"
   check        | ""                | "say whether each checksum is ok"
@@ -27,6 +28,7 @@ pub type Command =
   | fields
   | read(field: Text)
   | write(field: Text, value: Text)
+  | copy(field: Text, file_name: Text)
   | dump(Span?)
   | poke(address: Size, bytes: List<u8>)
   | check
@@ -58,6 +60,7 @@ fn parse_operands(verb: Verb, rest: Str) -> Command? {
     :fields => if count == 0 { :fields } else { none }
     :read => if count == 1 { :read(rest) } else { none }
     :write => if count >= 2 { :write(first, others) } else { none }
+    :copy => if count >= 2 { :copy(first, others) } else { none }
     :dump if count == 0 => :dump(none)
     :dump => {
       span = Span {
@@ -92,7 +95,7 @@ pub fn parse(line: Str) -> Command? {
 fn next_words(earlier: [Str], fields: [Field]) -> List<Text> {
   match earlier {
     [] => Verb.all.map(verb => "{verb.name}")
-    ["read" | "write"] => fields.map(field => field.name)
+    ["read" | "write" | "copy"] => fields.map(field => field.name)
     ["write", name] if fields.any(field => field.name == name and field.kind is :flag(_)) => [
       "on", "off",
     ]

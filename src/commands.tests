@@ -4,6 +4,7 @@ test parse {
   " read\tgain "        => :read("gain")
   "load  board #7.bin"  => :load("board #7.bin")
   "write serial  A #7 " => :write("serial", "A #7")
+  "copy gain  a #7.bin" => :copy("gain", "a #7.bin")
   "dump 0x10 4"         => :dump(Span { address: 16, count: 4 })
   "poke 3 0a0b ff"      => :poke(3, [10, 11, 255])
   "check"               => :check
@@ -19,6 +20,7 @@ test "a mistyped command says what's wrong" {
     ("read", "usage: read FIELD"),
     ("read a b", "usage: read FIELD"),
     ("write gain", "usage: write FIELD VALUE"),
+    ("copy gain", "usage: copy FIELD FILE"),
     ("dump 4", "usage: dump [ADDRESS COUNT]"),
     ("dump 4 0", "usage: dump [ADDRESS COUNT]"),
     ("poke 4", "usage: poke ADDRESS BYTES"),
@@ -51,5 +53,8 @@ test completed {
   "write gate o" => "write gate [off on]"
   "write gain "  => "write gain []"
   "read gain "   => "read gain []"
+  "co"           => "[copy]"
+  "copy ga"      => "copy [gain gate]"
+  "copy gate "   => "copy gate []"
   "load é"       => "load []"
 }

@@ -78,7 +78,7 @@ test "what there is of a short or a blank image can be read" with scenarios {
 test "help lists the commands, with no image loaded" with scenarios {
   with_tool(() => {
     lines = run_command("v1", input: "help").stdout.lines().map(line => "{line.cut(' ').0}")
-    expect lines.join(" ") == "load fields read write dump poke check seal save help quit"
+    expect lines.join(" ") == "load fields read write copy dump poke check seal save help quit"
   })
 }
 
@@ -717,7 +717,7 @@ fn with_checksums(scene: fn()) {
 
 // Runs a script on the image. The result leaves out the line that says it's loaded.
 fn on_image(name: Str, script: Str) -> CommandResult {
-  result = run_command("v2 v3 -i {name}", input: script)
+  result = run_command("v1 v2 v3 -i {name}", input: script)
   expect result.stdout.starts_with("loaded {name} ")
   CommandResult { ..result, stdout: result.stdout.cut('\n').1 else "" }
 }
@@ -969,5 +969,147 @@ test "mending a damaged version doesn't let a seal hide the rest of the damage" 
     script = "write version 3\nwrite offset 1\nseal\n{answers}write gain 2\nseal\ncheck\nsave"
     result = on_image("returned", script)
     expect result.exit_code == 0 and result.stderr == seal_question.repeat(if asks { 2 } else { 0 })
+  })
+}
+
+// An image of version 1.
+const old_board: [u8] = [
+  0x01, 0x53, 0x4e, 0x2d, 0x30, 0x30, 0x30, 0x37, 0x00, 0x00, 0x66, 0x3c, 0xff, 0xff, 0xff, 0xff,
+]
+
+fn with_sources(scene: fn()) {
+  with_checksums(() => {
+    write_file("old.bin", old_board)
+    scene()
+  })
+}
+
+test "fields are copied from another layout version, whose file doesn't change" with scenarios {
+  with_sources(() => {
+    result = on_board("copy serial old.bin\ncopy heater old.bin\ncopy gain old.bin\nsave")
+    expect result.exit_code == 0 and result.stderr == ""
+    expect result.stdout.lines() == [
+      "wrote 11 bytes at 0x0001",
+      `  serial: "SN-004217" -> "SN-0007"`,
+      "wrote 1 byte at 0x000c",
+      "  heater: on -> off",
+      "wrote 2 bytes at 0x0010",
+      "  gain: 1.5 (0x3e00) -> 1.099609375 (0x3c66)",
+      "saved board (64 bytes)",
+    ]
+    expect read_file_bytes("old.bin") == old_board
+    expect read_file_bytes("board")
+      == patched(patched(board, 1, "SN-0007\0\0\0\0\0"), 0x10, [0x66, 0x3c])
+  })
+}
+
+test "a copy from a sound image is sealed and saved like any patch" with scenarios {
+  with_sources(() => {
+    write_file("old board.bin", old_board)
+    first = "copy gain old board.bin\nread cal\nseal\nsave out.bin"
+    result = on_image("good.bin", "{first}\nload good.bin\ncopy gain out.bin\nseal\nsave")
+    expect result.exit_code == 0 and result.stderr == ""
+    expect result.stdout.contains("\ncal = 0xbd3b\n")
+    sealed = "sealed body: 0x507ccbaa -> 0x633527e8\nsealed cal: 0xbd3b -> 0xad10\n"
+    expect result.stdout.count(sealed) == 2
+    expect read_file_bytes("good.bin") == read_file_bytes("out.bin")
+  })
+}
+
+test "a copy reads the file as it is on disk, and keeps other unsaved changes" with scenarios {
+  with_sources(() => {
+    restored = on_board("write gain 2\ncopy gain board")
+    expect restored.exit_code == 0 and restored.stderr == ""
+    expect restored.stdout.ends_with("  gain: 2 (0x4000) -> 1.5 (0x3e00)\n")
+
+    unsaved = on_board("copy gain old.bin")
+    expect unsaved.stderr == "error: board has unsaved changes; end with save or quit\n"
+    expect read_file_bytes("board") == board
+
+    expect on_board("write trim 1\nwrite gain 2\ncopy gain board\nsave").exit_code == 0
+    expect read_file_bytes("board") == trimmed_board()
+  })
+}
+
+test "a copy that would wrap asks as a write does" with scenarios {
+  with_sources(() => {
+    result = on_board("copy cycles board\nn\ncopy cycles board\ny\nsave out.bin")
+    expect result.exit_code == 0 and result.stderr.count("Write anyway?") == 2
+    expect result.stdout.lines() == [
+      "nothing was written",
+      "wrote 4 bytes at 0x001e, wrapping",
+      "  gain: 1.5 (0x3e00) -> 0 (0x0000)",
+      "saved out.bin (64 bytes)",
+    ]
+    expect result.stderr
+      == on_board("write cycles 87\nn\nwrite cycles 87\ny\nsave typed.bin").stderr
+    expect read_file_bytes("out.bin") == read_file_bytes("typed.bin")
+  })
+}
+
+test "at a terminal, a copy follows each field's own width, order and bit" with scenarios {
+  with_sources(() => {
+    fields = "1 gain f16be\n3 trim i16be\n5 heater flag 3\n6 hours u8\n7 offset u16le"
+    write_file("v5", "version 5\npage 16\n{fields}")
+    five = concat([[5], List.filled(15, u8(0))])
+    write_file("five", five)
+    write_file("nan.bin", patched(old_board, 0x0a, [0x01, 0xfe]))
+
+    process = start_command("v1 v2 v5 -i five", has_terminal: true)
+    press(process, "co\t ga\t board\r", "  gain: 0 (0x0000) -> 1.5 (0x3e00)\neeprom>")
+    press(process, "copy trim board\r", "  trim: 0 -> -3\neeprom>")
+    press(process, "copy heater board\r", "  heater: off -> on\neeprom>")
+    press(process, "copy hours board\r", "error: hours takes a whole number from 0 to 255\neeprom>")
+    press(
+      process,
+      "copy offset board\r",
+      "error: offset is a whole number here, but a half-precision number in board\neeprom>",
+    )
+    press(process, "save\r", "saved five (16 bytes)\neeprom>")
+    expect read_file_bytes("five") == patched(five, 1, [0x3e, 0x00, 0xff, 0xfd, 0x08])
+    press(process, "copy gain nan.bin\r", "  gain: 1.5 (0x3e00) -> nan (0xfe01)\neeprom>")
+  })
+}
+
+test "at a terminal, a copy that's refused leaves nothing to save" with scenarios {
+  with_sources(() => {
+    write_file("blank.bin", List.filled(16, u8(0xff)))
+    write_file("cut.bin", old_board[..11])
+    process = start_command("v1 v2 v3 -i old.bin", has_terminal: true)
+    for (operands, message) in [
+      (
+        "serial board",
+        `serial takes at most 8 bytes of text, bare or in quotes with \", \\ and \` + "\nxNN",
+      ),
+      ("mac board", "there's no field 'mac' under version 1"),
+      ("gain", "usage: copy FIELD FILE"),
+      ("gain missing.bin", "can't load missing.bin: no such file or folder"),
+      ("gain empty", "can't load empty: it's empty"),
+      ("gain blank.bin", "there's no field 'gain' in blank.bin, under version 255"),
+      ("gain cut.bin", "gain runs past the end of cut.bin, which has 11 bytes"),
+    ] {
+      press(process, "copy {operands}\r", "error: {message}\neeprom>")
+    }
+
+    process.type_text("quit\r")
+    expect process.wait_for_exit(1s) == 0
+  })
+}
+
+test "a script stops at a copy of a checksum, or of a field that's missing or cut off"
+    with scenarios {
+  with_sources(() => {
+    expect on_image("good.bin", "copy cal good.bin")
+      == refused("cal is a checksum, which can't be copied; use seal")
+    expect on_image("good.bin", "copy trim old.bin")
+      == refused("there's no field 'trim' in old.bin, under version 1")
+    expect run_command("v1", input: "copy gain old.bin")
+      == refused("no image is loaded; use load FILE")
+    expect on_image("short", "copy offset board")
+      == refused("offset runs past the end of the image, which has 19 bytes")
+
+    write_file("v2", "version 2\npage 16\n1 cal u16be")
+    expect on_image("board", "copy cal good.bin")
+      == refused("cal is a whole number here, but a checksum in good.bin")
   })
 }

@@ -14,6 +14,7 @@ import ./pages { Write }
 import ./reports
 import ./rules
 import ./sealing { Arrival }
+import ./values { Value }
 
 // `arrival` is set by each load, and becomes :trusted once the user has agreed to seal damage.
 pub type Shell { catalog: Catalog, pub readonly image: Image? = none, arrival: Arrival = :trusted }
@@ -59,6 +60,15 @@ fn Shell.field(self, name: Str) -> Field {
 
 fn cannot_load(cause: io.Error) -> Refusal { Refusal { message: "can't load {cause.unquoted()}" } }
 
+fn read_image(file_name: Str) -> Image {
+  Image.load(file_name) catch e {
+    fail match e {
+      io.Error(cause) => cannot_load(cause)
+      images.EmptyImage(_) => Refusal { message: "can't load {file_name}: it's empty" }
+    }
+  }
+}
+
 // This reads a pipe too, as in `--image <(xxd -r dump)`, but the command doesn't.
 pub fn Shell.load(edit self, file_name: Str) {
   // Damage is warned of, and remembered.
@@ -70,13 +80,7 @@ pub fn Shell.load(edit self, file_name: Str) {
       ) returned _
   }
 
-  image = Image.load(file_name) catch e {
-    fail match e {
-      io.Error(cause) => cannot_load(cause)
-      images.EmptyImage(_) => Refusal { message: "can't load {file_name}: it's empty" }
-    }
-  }
-
+  image = read_image(file_name)
   size = reports.byte_count(image.memory.size)
   faults = checksums.faults(image.memory, @catalog.layout(image.version()))
   dialog.say("loaded {file_name} ({size}): {@layout_status(image)}")
@@ -145,28 +149,71 @@ fn Shell.submit(edit self, write: Write) {
   }
 }
 
-fn Shell.write_field(edit self, name: Str, text: Str) {
-  claim if old @image is some(was) {
-    @image is some(now) and rules.reads_back(name, text, old @catalog, was.memory, now.memory)
-  }
+fn misfit(field: Field) -> Refusal {
+  Refusal { message: "{field.name} takes {notation.expectation(field.kind)}" }
+}
 
-  field = @field(name)
-  parsed = notation.parse(field.kind, text)
-    else fail Refusal { message: "{name} takes {notation.expectation(field.kind)}" }
-
-  if parsed.was_rounded {
-    Console.print("{text} rounds to {notation.show(parsed.value)} in half precision")
-  }
-
-  write = access.field_write(@loaded().memory, field, parsed.value, @layout().page_size)
+fn Shell.set_field(edit self, field: Field, value: Value) {
+  write = access.field_write(@loaded().memory, field, value, @layout().page_size)
   spec was = @loaded().memory
   spec layout = @layout()
   @submit(write)
 
   // The prover finds its way without this step, but takes far longer.
   proof if not pages.crosses_boundary(write) and @image is some(now) {
-    access.write_reads_back(was, now.memory, layout, field, parsed.value)
+    access.write_reads_back(was, now.memory, layout, field, value)
   }
+}
+
+fn Shell.write_field(edit self, name: Str, text: Str) {
+  claim if old @image is some(was) {
+    @image is some(now) and rules.reads_back(name, text, old @catalog, was.memory, now.memory)
+  }
+
+  field = @field(name)
+  parsed = notation.parse(field.kind, text) else fail misfit(field)
+  if parsed.was_rounded {
+    Console.print("{text} rounds to {notation.show(parsed.value)} in half precision")
+  }
+
+  @set_field(field, parsed.value)
+}
+
+// Finds the field of the same name and sort in another image, which has to have all of it.
+fn Shell.counterpart(self, field: Field, source: Image) -> Field {
+  (name, file_name) = (field.name, source.file_name)
+  version = source.version()
+  found = @catalog.layout(version).fields.first_where(each => each.name == name) else fail Refusal {
+    message: "there's no field '{name}' in {file_name}, under version {version}",
+  }
+
+  if found.end() > source.memory.size {
+    size = reports.byte_count(source.memory.size)
+    fail Refusal { message: "{name} runs past the end of {file_name}, which has {size}" }
+  }
+
+  (here, there) = (values.sort_of(field.kind), values.sort_of(found.kind))
+  if here != there {
+    fail Refusal {
+      message: "{name} is {here.description} here, but {there.description} in {file_name}",
+    }
+  }
+
+  found
+}
+
+fn Shell.copy_field(edit self, name: Str, file_name: Str) {
+  field = @field(name)
+  if field.kind is :checksum(_) {
+    fail Refusal { message: "{name} is a checksum, which can't be copied; use seal" }
+  }
+
+  images.refuse_pipe_or_device(file_name) catch e { fail cannot_load(e) }
+  source = read_image(file_name)
+  original = @counterpart(field, source)
+  held = access.read_field(source.memory, original) else panic("the image has the field")
+  value = field.kind.fit(held) else fail misfit(field)
+  @set_field(field, value)
 }
 
 fn Shell.poke(edit self, address: Size, bytes: [u8]) {
@@ -395,6 +442,7 @@ pub fn Shell.run(edit self, command: Command) -> Next {
     :fields => Console.print(reports.field_table(@layout(), @loaded().memory))
     :read(name) => @show_field(name)
     :write(name, text) => @write_field(name, text)
+    :copy(name, file_name) => @copy_field(name, file_name)
     :dump(span) => @dump(span)
     :poke(address, bytes) => @poke(address, bytes)
     :check => @check()

@@ -58,6 +58,7 @@ session = Session()
 session.press("write first 5\r", "first: 0 -> 5", "eeprom> ")
 for name in ["huge", "pipe", "/dev/null", "/dev/zero", "/dev/tty"]:
     session.press(f"save {name}\r", f"can't save {name}: ", "eeprom> ")
+    session.press(f"copy first {name}\r", f"can't load {name}: ", "eeprom> ")
     session.press(f"load {name}\r", "Discard them?")
     session.press("y\r", f"can't load {name}: ", "eeprom> ")
 session.press("save\r", "saved image", "eeprom> ")
