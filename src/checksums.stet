@@ -1,6 +1,7 @@
 // Working out an image's checksums, and judging the ones that it holds.
 import crc { HighCrc }
 import ./access
+import ./coverage
 import ./layouts { Field, Layout }
 import ./values { Method, Value }
 
@@ -73,4 +74,13 @@ pub fn faults(memory: [u8], layout: Layout) -> List<Finding> {
   }
 
   check(memory, layout).filter(finding => finding.verdict != :ok)
+}
+
+// Finds the checksums that aren't ok and whose range has a byte of `subject`, in address order.
+pub fn faults_covering(memory: [u8], layout: Layout, subject: Field) -> List<Finding> {
+  layout.fields.filter_map(field => {
+    if not coverage.covers(field, subject) { return none }
+    verdict = judge(memory, field)
+    if verdict == :ok { none } else { Finding { name: field.name, verdict } }
+  })
 }

@@ -1113,3 +1113,56 @@ test "a script stops at a copy of a checksum, or of a field that's missing or cu
       == refused("cal is a whole number here, but a checksum in good.bin")
   })
 }
+
+const source_warnings = "warning: hurt.bin: {body_is_bad}\nwarning: hurt.bin: {cal_is_bad}\n"
+const copied_warning = "warning: a value was copied from an image whose checksums weren't all ok.\n"
+const copied_question = "{copied_warning}Seal anyway? [y/N]\n"
+
+test "damage that's copied from another image is only sealed after a warning and a yes"
+    with scenarios {
+  with_sources(() => {
+    expect on_image("good.bin", "copy gain hurt.bin\nseal\nsave") == CommandResult {
+      exit_code: 1,
+      stdout: "wrote 2 bytes at 0x0012\n  gain: 1.5 (0x3e00) -> 1.75 (0x3f00)\n",
+      stderr: "{source_warnings}{copied_question}error: expected y or n, but got 'save'\n",
+    }
+
+    expect read_file_bytes("good.bin") == good
+
+    result = on_image("good.bin", "copy gain hurt.bin\nseal\nn\nseal\ny\nwrite gain 1.5\nseal")
+    expect result.exit_code == 0 and result.stderr == source_warnings + copied_question.repeat(2)
+  })
+}
+
+test "one question covers the damage that was loaded and the damage that was copied"
+    with scenarios {
+  with_sources(() => {
+    result = on_image("hurt.bin", "copy gain hurt.bin\nseal\ny\nwrite gain 2\nseal\nsave")
+    expect result.exit_code == 0
+    expect result.stderr
+      == hurt_warnings + source_warnings + seal_question.replace("Seal", "{copied_warning}Seal")
+  })
+}
+
+test "a seal only asks about a copy that was made, of a value that a bad checksum covers"
+    with scenarios {
+  (name, script, asks) = each(
+    ("good.bin", "copy gain short.bin", true),
+    ("good.bin", "copy gain hurt.bin\nsave out.bin\ny", true),
+    ("good.bin", "copy gain hurt.bin\ncopy trim good.bin", true),
+    ("good.bin", "copy gain hurt.bin\nload good.bin\nn", true),
+    ("hurt.bin", "seal\ny\ncopy gain hurt.bin", true),
+    ("board", "copy offset hurt.bin\nwrite version 3", true),
+    ("across", "copy gain hurt.bin\ny\nwrite version 3", true),
+    ("across", "copy gain hurt.bin\nn\nwrite version 3", false),
+    ("good.bin", "copy serial hurt.bin\ncopy trim hurt.bin", false),
+    ("good.bin", "copy gain hurt.bin\nload good.bin\ny", false),
+  )
+  with_sources(() => {
+    write_file("v1", "version 1\npage 16\n0x1f gain f16le")
+    write_file("across", concat([[1], List.filled(39, u8(0))]))
+    result =
+      on_image(name, "{script}\nwrite offset 1\nseal\n{if asks { "y\n" } else { "" }}check\nsave")
+    expect result.exit_code == 0 and result.stderr.ends_with(copied_question) == asks
+  })
+}

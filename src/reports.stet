@@ -96,7 +96,23 @@ pub fn checksum_warnings(faults: [Finding]) -> Text {
   faults.map(fault => "warning: {finding_line(fault)}").join("\n")
 }
 
-pub const damage_warning = "warning: this image's checksums weren't all ok when it was loaded."
+pub fn source_warnings(file_name: Str, faults: [Finding]) -> Text {
+  faults.map(fault => "warning: {file_name}: {finding_line(fault)}").join("\n")
+}
+
+// Says where the damage that a seal could hide came from.
+pub fn damage_warning(was_loaded: Bool, was_copied: Bool) -> Text {
+  var lines = List<Text>()
+  if was_loaded {
+    lines.push("warning: this image's checksums weren't all ok when it was loaded.")
+  }
+
+  if was_copied {
+    lines.push("warning: a value was copied from an image whose checksums weren't all ok.")
+  }
+
+  lines.join("\n")
+}
 
 pub fn seal_done(changes: [Change]) -> Text {
   changes.map(change => "sealed {show_change(change)}").join("\n")

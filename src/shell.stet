@@ -17,7 +17,13 @@ import ./sealing { Arrival }
 import ./values { Value }
 
 // `arrival` is set by each load, and becomes :trusted once the user has agreed to seal damage.
-pub type Shell { catalog: Catalog, pub readonly image: Image? = none, arrival: Arrival = :trusted }
+// `has_copied_damage` is set by a copy of a damaged value, until such a yes or the next load.
+pub type Shell {
+  catalog: Catalog,
+  pub readonly image: Image? = none,
+  arrival: Arrival = :trusted,
+  has_copied_damage: Bool = false,
+}
 
 pub type Next = carry_on | leave
 
@@ -95,6 +101,7 @@ pub fn Shell.load(edit self, file_name: Str) {
     :damaged
   }
 
+  @has_copied_damage = false
   @image = image
 }
 
@@ -118,8 +125,8 @@ fn Shell.dump(self, span: Span?) {
   Console.print(reports.hex_dump(address, bytes))
 }
 
-// Carries out a write, unless it wraps and the user says no.
-fn Shell.submit(edit self, write: Write) {
+// Carries out a write, unless it wraps and the user says no. Returns whether it was made.
+fn Shell.submit(edit self, write: Write) -> Bool {
   claim before Image.apply(_, applied) {
     applied == write and (not pages.crosses_boundary(write) or last dialog.confirm returned true)
   }
@@ -137,7 +144,7 @@ fn Shell.submit(edit self, write: Write) {
   changes = access.changes(@loaded().memory, @layout(), write)
   if write.wraps() and not dialog.confirm(reports.wrap_warning(write, changes), "Write anyway?") {
     Console.print("nothing was written")
-    return
+    return false
   }
 
   edit image = @image else panic("a write is made for the loaded image")
@@ -147,22 +154,26 @@ fn Shell.submit(edit self, write: Write) {
   if image.version() != old_version {
     Console.print("the version changed: {@layout_status(@loaded())}")
   }
+
+  true
 }
 
 fn misfit(field: Field) -> Refusal {
   Refusal { message: "{field.name} takes {notation.expectation(field.kind)}" }
 }
 
-fn Shell.set_field(edit self, field: Field, value: Value) {
+fn Shell.set_field(edit self, field: Field, value: Value) -> Bool {
   write = access.field_write(@loaded().memory, field, value, @layout().page_size)
   spec was = @loaded().memory
   spec layout = @layout()
-  @submit(write)
+  is_written = @submit(write)
 
   // The prover finds its way without this step, but takes far longer.
   proof if not pages.crosses_boundary(write) and @image is some(now) {
     access.write_reads_back(was, now.memory, layout, field, value)
   }
+
+  is_written
 }
 
 fn Shell.write_field(edit self, name: Str, text: Str) {
@@ -176,7 +187,7 @@ fn Shell.write_field(edit self, name: Str, text: Str) {
     Console.print("{text} rounds to {notation.show(parsed.value)} in half precision")
   }
 
-  @set_field(field, parsed.value)
+  _ = @set_field(field, parsed.value)
 }
 
 // Finds the field of the same name and sort in another image, which has to have all of it.
@@ -213,7 +224,12 @@ fn Shell.copy_field(edit self, name: Str, file_name: Str) {
   original = @counterpart(field, source)
   held = access.read_field(source.memory, original) else panic("the image has the field")
   value = field.kind.fit(held) else fail misfit(field)
-  @set_field(field, value)
+
+  // The source's checksums stay behind, so a seal here would make a damaged value look sound.
+  faults = checksums.faults_covering(source.memory, @catalog.layout(source.version()), original)
+  dialog.show_warning(reports.source_warnings(file_name, faults))
+  is_written = @set_field(field, value)
+  if is_written and not faults.is_empty() { @has_copied_damage = true }
 }
 
 fn Shell.poke(edit self, address: Size, bytes: [u8]) {
@@ -226,7 +242,7 @@ fn Shell.poke(edit self, address: Size, bytes: [u8]) {
 
   write = Write { address, bytes, page_size: @layout().page_size }
   if not write.fits(image.memory.size) { fail past_the_end("the write", image) }
-  @submit(write)
+  _ = @submit(write)
 }
 
 // Refuses if there are no checksums, so that an erased chip doesn't pass.
@@ -263,13 +279,17 @@ fn Shell.seal(edit self) {
     return
   }
 
-  if @arrival.is_suspect(@layout()) {
-    if not dialog.confirm(reports.damage_warning, "Seal anyway?") {
+  came_damaged = @arrival.is_suspect(@layout())
+  if came_damaged or @has_copied_damage {
+    warning = reports.damage_warning(came_damaged, @has_copied_damage)
+    if not dialog.confirm(warning, "Seal anyway?") {
       Console.print("nothing was written")
       return
     }
 
-    @arrival = :trusted
+    // A yes only counts for the damage that it was warned of.
+    if came_damaged { @arrival = :trusted }
+    @has_copied_damage = false
   }
 
   edit image = @image else panic("an image is loaded")
@@ -312,9 +332,7 @@ pub fn Shell.refuse_if_unsaved(self) {
   }
 }
 
-spec fn has_agreed_to_seal() -> Bool {
-  dialog.confirm(reports.damage_warning, "Seal anyway?") returned true
-}
+spec fn has_agreed_to_seal() -> Bool { dialog.confirm(_, "Seal anyway?") returned true }
 
 pub fn Shell.run(edit self, command: Command) -> Next {
   // No command has a way around the warning. A seal needs none, since its writes don't wrap.
