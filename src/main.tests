@@ -658,7 +658,7 @@ fn with_session(seed: u64, makes_mistakes: Bool, scene: fn(edit Session)) {
   var session = Session(seed, makes_mistakes)
   with_tool(() => {
     for name, contents in session.files { write_file(name, contents) }
-    session.play(50)
+    session.play(60)
     names = session.files.keys()
     scene(edit session)
     for name in names { expect read_file_bytes(name) == session.files.get(name) }

@@ -123,6 +123,39 @@ pub fn ModelField.shown(self, memory: [u8]) -> Text {
   if spellings.size == 1 { spellings[0] } else { "{spellings[0]} ({spellings[1]})" }
 }
 
+pub fn ModelField.sort(self) -> Str {
+  match @shape {
+    :integer(_, _, _) => "a whole number"
+    :half(_) => "a half-precision number"
+    :flag(_) => "a flag"
+    :text(_) => "a text"
+    :bytes(_) => "a list of bytes"
+    :checksum(_, _, _) => "a checksum"
+  }
+}
+
+// The bytes that would make this field show what `original`, of the same sort, shows in `source`.
+// There are none if the value doesn't fit, since what's left of it then shows as something else.
+pub fn ModelField.copied_bytes(
+  self,
+  memory: [u8],
+  original: ModelField,
+  source: [u8],
+) -> List<u8>? {
+  var bytes = copy source[original.address..][..original.size()]
+  if original.shape is :integer(_, _, true) | :half(true) { bytes.reverse() }
+  is_negative = original.shape is :integer(_, true, _) and bytes[bytes.size - 1] >= 0x80
+  bytes.grow_to(@size(), if is_negative { 0xff } else { 0 })
+  bytes.truncate(@size())
+  if @shape is :integer(_, _, true) | :half(true) { bytes.reverse() }
+  if @shape is :flag(bit) {
+    mask = u8(2.pow(bit))
+    bytes = [(memory[@address] & ~mask) | if original.shown(source) == "on" { mask } else { 0 }]
+  }
+
+  if @shown(concat([memory[..@address], bytes])) == original.shown(source) { bytes } else { none }
+}
+
 // A CRC that isn't reflected, a bit at a time.
 fn high_crc(bytes: [u8], width: Int, polynomial: Int, start: Int) -> Int {
   var register = start
@@ -185,8 +218,9 @@ pub fn pick<T: Copy>(edit rng: Rng, items: [T]) -> T {
   rng.choice(items) else panic("there's something to pick")
 }
 
-fn random_shape(edit rng: Rng) -> Shape {
-  match rng.below(7) {
+// Half of the time, the sort goes by the field's place, so that layouts have fields to copy.
+fn random_shape(edit rng: Rng, place: Int) -> Shape {
+  match if rng.chance(0.5) { [0, 5, 2, 3, 4, 6][place] } else { rng.below(7) } {
     0 | 1 => :integer(pick(edit rng, [1, 2, 4, 8]), rng.chance(0.5), rng.chance(0.5))
     2 => :half(rng.chance(0.5))
     3 | 4 => :flag(rng.below(8))
@@ -220,7 +254,7 @@ fn choose_ranges(edit fields: List<ModelField>, end: Int, edit rng: Rng) {
 pub fn random_layout(edit rng: Rng) -> ModelLayout {
   page = pick(edit rng, [1, 2, 3, 4, 8, 16, 24, 32, 64, 128, 256])
   var fields: List<ModelField> = [model_version_field], free = 1
-  var shapes = List.filled_by(6, _ => random_shape(edit rng))
+  var shapes = List.filled_by(6, place => random_shape(edit rng, place))
   for _ in 0..pick(edit rng, [0, 0, 1, 3, 3]) {
     shapes.insert(rng.below(shapes.size + 1), :checksum(pick(edit rng, methods), 0, 0))
   }

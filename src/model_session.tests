@@ -10,6 +10,8 @@ pub data Line { stream: Stream, text: Text }
 // Where a question's answer is among the lines, and what the files held when it was asked.
 data Question { answer_at: Size, files: Map<Text, List<u8>> }
 
+data Refused { message: Text }
+
 // A script stops at its first error, so only a session at a terminal `makes_mistakes`.
 pub data Session {
   rng: Rng,
@@ -20,6 +22,7 @@ pub data Session {
   memory: List<u8> = [],
   as_loaded: List<u8> = [],
   has_agreed_to_seal: Bool = false,
+  has_copied_damage: Bool = false,
   lines: List<Line> = [],
   questions: List<Question> = [],
 }
@@ -88,9 +91,11 @@ fn Session.ask(edit self, question: Str) -> Bool? {
   is_yes
 }
 
-fn Session.fields(self) -> List<ModelField> {
-  @layouts.get(@memory[0])?.fields else [model_version_field]
+fn Session.fields_of(self, version: u8) -> List<ModelField> {
+  @layouts.get(version)?.fields else [model_version_field]
 }
+
+fn Session.fields(self) -> List<ModelField> { @fields_of(@memory[0]) }
 
 fn Session.checksums(self, version: u8) -> List<ModelField> {
   layout = @layouts.get(version) else return []
@@ -155,7 +160,8 @@ fn Session.landing(self, address: Int, i: Int) -> Int {
   address / @page() * @page() + (address + i) % @page()
 }
 
-fn Session.device_write(edit self, address: Int, bytes: [u8]) {
+// Returns whether the write was made.
+fn Session.device_write(edit self, address: Int, bytes: [u8]) -> Bool {
   var after = copy @memory
   for i, byte in bytes { after[@landing(address, i)] = byte }
 
@@ -170,10 +176,10 @@ fn Session.device_write(edit self, address: Int, bytes: [u8]) {
     @add(:error, "warning: writing {subject} runs past the end of page {whole}.")
     @add(:error, "The last {bytes_text(excess)} will wrap to {wrapped}{own}:")
     @list_changes(:error, after)
-    is_yes = @ask("Write anyway?") else return
+    is_yes = @ask("Write anyway?") else return false
     if not is_yes {
       @add(:output, "nothing was written")
-      return
+      return false
     }
   }
 
@@ -182,6 +188,7 @@ fn Session.device_write(edit self, address: Int, bytes: [u8]) {
   is_new_version = after[0] != @memory[0]
   @memory = after
   if is_new_version { @add(:output, "the version changed: {@status()}") }
+  true
 }
 
 // Picks the bytes first, and types the value that they stand for, so the model needs no encoder.
@@ -196,7 +203,7 @@ fn Session.write(edit self, field: ModelField) {
 
   spellings = field.spellings(wanted).filter(text => text is not "nan" | "inf" | "-inf")
   @add(:command, "write {field.name} {pick(edit @rng, spellings)}")
-  @device_write(field.address, wanted[field.address..][..field.size()])
+  _ = @device_write(field.address, wanted[field.address..][..field.size()])
 }
 
 // Most pokes start near the end of a page, and a few are longer than one.
@@ -212,42 +219,114 @@ fn Session.poke(edit self) {
     @refuse(command, @past_the_end("the write"))
   } else {
     @add(:command, command)
-    @device_write(address, bytes)
+    _ = @device_write(address, bytes)
   }
+}
+
+fn misfit_message(field: ModelField) -> Text {
+  takes: Text = match field.shape {
+    :integer(size, is_signed, _) => {
+      count = i128(1) << (8 * size)
+      low = if is_signed { -count / 2 } else { 0 }
+      "a whole number from {low} to {low + count - 1}"
+    }
+    :half(_) => "a decimal from -65504 to 65504, or four hex digits of bits such as 0x3c00"
+    :flag(_) => "on or off"
+    :text(size) => "at most {bytes_text(size)} of text, bare or in quotes with " + `\", \\ and \xNN`
+    :bytes(size) => "exactly {bytes_text(size)} in hex, two digits for each"
+    :checksum(_, _, _) => "a whole number from 0 to {256.pow(field.size()) - 1}"
+  }
+
+  "{field.name} takes {takes}"
 }
 
 // Tries a value that's only just too large, or too small, for the field.
 fn Session.write_misfit(edit self, field: ModelField) {
   is_above = @rng.chance(0.5)
-  (value, takes) = match field.shape {
+  value: Text = match field.shape {
     :integer(size, is_signed, _) => {
       count = i128(1) << (8 * size)
       low = if is_signed { -count / 2 } else { 0 }
-      (
-        "{if is_above { low + count } else { low - 1 }}",
-        "a whole number from {low} to {low + count - 1}",
-      )
+      "{if is_above { low + count } else { low - 1 }}"
     }
-    :half(_) => (
-      "{if is_above { 65520 } else { -65520 }}",
-      "a decimal from -65504 to 65504, or four hex digits of bits such as 0x3c00",
-    )
-    :flag(_) => ("{if is_above { 2 } else { -1 }}", "on or off")
-    :text(size) => (
-      "x".repeat(size + 1),
-      "at most {bytes_text(size)} of text, bare or in quotes with " + `\", \\ and \xNN`,
-    )
-    :bytes(size) => (
-      "ab".repeat(if is_above or size == 1 { size + 1 } else { size - 1 }),
-      "exactly {bytes_text(size)} in hex, two digits for each",
-    )
-    :checksum(_, _, _) => (
-      "{if is_above { 256.pow(field.size()) } else { -1 }}",
-      "a whole number from 0 to {256.pow(field.size()) - 1}",
-    )
+    :half(_) => "{if is_above { 65520 } else { -65520 }}"
+    :flag(_) => "{if is_above { 2 } else { -1 }}"
+    :text(size) => "x".repeat(size + 1)
+    :bytes(size) => "ab".repeat(if is_above or size == 1 { size + 1 } else { size - 1 })
+    :checksum(_, _, _) => "{if is_above { 256.pow(field.size()) } else { -1 }}"
   }
 
-  @refuse("write {field.name} {value}", "{field.name} takes {takes}")
+  @refuse("write {field.name} {value}", misfit_message(field))
+}
+
+// Finds the field to copy from, or says why there's none.
+fn Session.original(self, field: ModelField, file_name: Str) -> ModelField {
+  name = field.name
+  if field.sort() == "a checksum" {
+    fail Refused { message: "{name} is a checksum, which can't be copied; use seal" }
+  }
+
+  source = @files.get(file_name)
+    else fail Refused { message: "can't load {file_name}: no such file or folder" }
+  original = @fields_of(source[0]).first_where(each => each.name == name) else fail Refused {
+    message: "there's no field '{name}' in {file_name}, under version {source[0]}",
+  }
+
+  if not original.is_in(source) {
+    size = bytes_text(source.size)
+    fail Refused { message: "{name} runs past the end of {file_name}, which has {size}" }
+  }
+
+  if original.sort() != field.sort() {
+    fail Refused { message: "{name} is {field.sort()} here, but {original.sort()} in {file_name}" }
+  }
+
+  original
+}
+
+fn Session.copy_field(edit self, field: ModelField, file_name: Str) {
+  command = "copy {field.name} {file_name}"
+  original = @original(field, file_name) catch e {
+    @refuse(command, e.message)
+    return
+  }
+
+  source = @files.get(file_name) else panic("the file has the field")
+  bytes = field.copied_bytes(@memory, original, source) else {
+    @refuse(command, misfit_message(field))
+    return
+  }
+
+  @add(:command, command)
+  addresses = List.filled_by(original.size(), i => original.address + i)
+  verdicts = @verdicts(source)
+  var is_damaged = false
+  for i, checksum in @checksums(source[0]) {
+    :checksum(_, first, last) = checksum.shape else panic("it's a checksum")
+    if addresses.any(at => first <= at <= last) and not verdicts[i].ends_with(": ok") {
+      @add(:error, "warning: {file_name}: {verdicts[i]}")
+      is_damaged = true
+    }
+  }
+
+  if @device_write(field.address, bytes) and is_damaged { @has_copied_damage = true }
+}
+
+// Copies a field that another image has too, often from a damaged one, and may then seal.
+fn Session.copy_shared_field(edit self) {
+  var choices = List<(ModelField, Text)>()
+  for name in images {
+    source = @files.get(name) else panic("an image is never removed")
+    weight = if @faults(source).is_empty() { 1 } else { 3 }
+    for field in @fields()[1..].filter(each => each.is_in(@memory)) {
+      _ = @original(field, name) catch _ { continue }
+      choices.grow_by(weight, (field, name))
+    }
+  }
+
+  (field, name) = @rng.choice(choices) else return
+  @copy_field(field, name)
+  if @rng.chance(0.3) { @seal() }
 }
 
 // Names a field that only other layouts have, or that the image is too short for.
@@ -320,13 +399,24 @@ fn Session.seal(edit self) {
     return
   }
 
-  if @came_damaged() and not @has_agreed_to_seal {
+  is_suspect = @came_damaged() and not @has_agreed_to_seal
+  if is_suspect {
     @add(:error, "warning: this image's checksums weren't all ok when it was loaded.")
-    @has_agreed_to_seal = @ask("Seal anyway?") else return
-    if not @has_agreed_to_seal {
+  }
+
+  if @has_copied_damage {
+    @add(:error, "warning: a value was copied from an image whose checksums weren't all ok.")
+  }
+
+  if is_suspect or @has_copied_damage {
+    is_yes = @ask("Seal anyway?") else return
+    if not is_yes {
       @add(:output, "nothing was written")
       return
     }
+
+    if is_suspect { @has_agreed_to_seal = true }
+    @has_copied_damage = false
   }
 
   for field in checksums {
@@ -354,6 +444,7 @@ fn Session.load(edit self, name: Str) {
   @memory = contents
   @as_loaded = @memory
   @has_agreed_to_seal = false
+  @has_copied_damage = false
   @file_name = name
   @add(:output, "loaded {name} ({bytes_text(@memory.size)}): {@status()}")
   _ = @warn_of_faults()
@@ -391,7 +482,7 @@ fn Session.save(edit self, chosen_name: Str) {
 
 fn Session.step(edit self) {
   field = pick(edit @rng, @fields().filter(each => each.is_in(@memory)))
-  match @rng.below(22) {
+  match @rng.below(27) {
     0..=4 => {
       @write(field)
       if @fields().has(field) { @read(field) }
@@ -407,6 +498,8 @@ fn Session.step(edit self) {
     16 => @list_fields()
     17 => @check()
     18..=20 => @seal()
+    21 | 22 => @copy_field(field, pick(edit @rng, ["a", "b", "c", "new"]))
+    23..=25 => @copy_shared_field()
     else => @save(pick(edit @rng, ["", "", "a", "b", "new"]))
   }
 }
@@ -453,9 +546,9 @@ pub fn Session.screen(self) -> Text {
 // Without this, a change to the odds could leave the sessions passing, but trying very little.
 test "the sessions reach every kind of event" {
   var text = ""
-  for seed in u64(0)..30 {
+  for seed in u64(0)..60 {
     var session = Session(seed, true)
-    session.play(50)
+    session.play(60)
     text.add(session.screen())
   }
 
@@ -496,6 +589,14 @@ test "the sessions reach every kind of event" {
     "Save anyway? [y/N]\nsaved",
     "Save anyway? [y/N]\nnothing was saved",
     "Save anyway? [y/N]\nwarning: ",
+    "can't be copied",
+    " here, but a checksum in ",
+    " here, but a text in ",
+    ", under version ",
+    "runs past the end of a, ",
+    "eeprom> warning: a: ",
+    "eeprom> warning: a value was copied",
+    "when it was loaded.\nwarning: a value was copied",
   ] {
     expect text.contains(event)
   }
