@@ -76,8 +76,19 @@ pub fn faults(memory: [u8], layout: Layout) -> List<Finding> {
   check(memory, layout).filter(finding => finding.verdict != :ok)
 }
 
+// Whether a byte of `subject` is in the range of a checksum that isn't ok.
+pub spec fn is_in_doubt(memory: [u8], layout: Layout, subject: Field) -> Bool {
+  any field in layout.fields {
+    field.kind is :checksum(checksum)
+      and max(checksum.first, subject.address) <= min(checksum.last, subject.end() - 1)
+      and not is_ok(memory, field)
+  }
+}
+
 // Finds the checksums that aren't ok and whose range has a byte of `subject`, in address order.
 pub fn faults_covering(memory: [u8], layout: Layout, subject: Field) -> List<Finding> {
+  claim result.is_empty() == not is_in_doubt(memory, layout, subject)
+
   layout.fields.filter_map(field => {
     if not coverage.covers(field, subject) { return none }
     verdict = judge(memory, field)

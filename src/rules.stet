@@ -61,6 +61,16 @@ pub spec fn leaves_others(field: Field, catalog: Catalog, was: Memory, now: Memo
   }
 }
 
+// Whether a write to the field, unless it crosses a page boundary, has left it holding the value
+// and the other fields as they were.
+pub spec fn is_set(field: Field, value: Value, catalog: Catalog, was: Memory, now: Memory) -> Bool {
+  page_size = catalog.by_version.get(was[0])?.page_size else 1
+  field.address / page_size != (field.end() - 1) / page_size
+    or (access.read_field(now, field) == value
+      and leaves_others(field, catalog, was, now)
+      and (field == layouts.version_field or now[0] == was[0]))
+}
+
 // Whether `write NAME TEXT`, unless it's refused or crosses a page boundary, has left the name
 // reading as that value and the other fields as they were. Only the version switches the layout.
 pub spec fn reads_back(name: Str, text: Str, catalog: Catalog, was: Memory, now: Memory) -> Bool {
@@ -71,6 +81,44 @@ pub spec fn reads_back(name: Str, text: Str, catalog: Catalog, was: Memory, now:
     or (reading(name, catalog, now) == parsed.value
       and leaves_others(field, catalog, was, now)
       and (field == layouts.version_field or now[0] == was[0]))
+}
+
+// The field that a copy of this name may set.
+pub spec fn copy_target(name: Str, catalog: Catalog, memory: Memory) -> Field? {
+  field = try field_named(name, catalog, memory)
+  if field.kind is :checksum(_) { none } else { field }
+}
+
+// The write that a copy from `source` asks for. It's none for one to be refused.
+pub spec fn requested_copy(name: Str, catalog: Catalog, memory: Memory, source: Memory) -> Write? {
+  field = try copy_target(name, catalog, memory)
+  value = try field.kind.fit(try reading(name, catalog, source))
+  access.field_write(memory, field, value, catalog.by_version.get(memory[0])?.page_size else 1)
+}
+
+// Whether a copy, unless it crosses a page boundary, has left the name reading as it does in
+// `source` and the other fields as they were. Only the version switches the layout.
+pub spec fn reads_as_source(
+  name: Str,
+  source: Memory,
+  catalog: Catalog,
+  was: Memory,
+  now: Memory,
+) -> Bool {
+  field = field_named(name, catalog, was) else return false
+  original = reading(name, catalog, source) else return false
+  page_size = catalog.by_version.get(was[0])?.page_size else 1
+  field.address / page_size != (field.end() - 1) / page_size
+    or (reading(name, catalog, now) is some(value)
+      and values.is_same_value(value, original)
+      and leaves_others(field, catalog, was, now)
+      and (field == layouts.version_field or now[0] == was[0]))
+}
+
+// Whether a checksum that isn't ok covers any of the named field.
+pub spec fn is_damaged(name: Str, catalog: Catalog, memory: Memory) -> Bool {
+  layout = catalog.by_version.get(memory[0]) else return false
+  field_named(name, catalog, memory) is some(field) and checksums.is_in_doubt(memory, layout, field)
 }
 
 // Whether the layout for the image's first byte has any checksum.

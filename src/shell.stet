@@ -163,6 +163,11 @@ fn misfit(field: Field) -> Refusal {
 }
 
 fn Shell.set_field(edit self, field: Field, value: Value) -> Bool {
+  proved require @image is some(image) and @catalog.layout(image.memory[0]).fields.has(field)
+  claim if old @image is some(was) {
+    @image is some(now) and rules.is_set(field, value, old @catalog, was.memory, now.memory)
+  }
+
   write = access.field_write(@loaded().memory, field, value, @layout().page_size)
   spec was = @loaded().memory
   spec layout = @layout()
@@ -192,6 +197,10 @@ fn Shell.write_field(edit self, name: Str, text: Str) {
 
 // Finds the field of the same name and sort in another image, which has to have all of it.
 fn Shell.counterpart(self, field: Field, source: Image) -> Field {
+  claim if succeeds {
+    rules.field_named(field.name, @catalog, source.memory) == result
+  }
+
   (name, file_name) = (field.name, source.file_name)
   version = source.version()
   found = @catalog.layout(version).fields.first_where(each => each.name == name) else fail Refusal {
@@ -214,6 +223,12 @@ fn Shell.counterpart(self, field: Field, source: Image) -> Field {
 }
 
 fn Shell.copy_field(edit self, name: Str, file_name: Str) {
+  claim if succeeds and old @image is some(was) {
+    last Image.load(file_name) returned source
+      and @image is some(now)
+      and rules.reads_as_source(name, source.memory, old @catalog, was.memory, now.memory)
+  }
+
   field = @field(name)
   if field.kind is :checksum(_) {
     fail Refusal { message: "{name} is a checksum, which can't be copied; use seal" }
@@ -228,6 +243,10 @@ fn Shell.copy_field(edit self, name: Str, file_name: Str) {
   // The source's checksums stay behind, so a seal here would make a damaged value look sound.
   faults = checksums.faults_covering(source.memory, @catalog.layout(source.version()), original)
   dialog.show_warning(reports.source_warnings(file_name, faults))
+  spec was = @loaded().memory
+  prove rules.field_named(name, @catalog, was) == field
+  prove rules.reading(name, @catalog, source.memory) == held
+  prove values.is_same_value(value, held)
   is_written = @set_field(field, value)
   if is_written and not faults.is_empty() { @has_copied_damage = true }
 }
@@ -332,7 +351,11 @@ pub fn Shell.refuse_if_unsaved(self) {
   }
 }
 
-spec fn has_agreed_to_seal() -> Bool { dialog.confirm(_, "Seal anyway?") returned true }
+// Whether there was a yes to sealing, after a warning of just this damage.
+spec fn has_agreed_to_seal(came_damaged: Bool, has_copied_damage: Bool) -> Bool {
+  warning = reports.damage_warning(came_damaged, has_copied_damage)
+  dialog.confirm(warning, "Seal anyway?") returned true
+}
 
 pub fn Shell.run(edit self, command: Command) -> Next {
   // No command has a way around the warning. A seal needs none, since its writes don't wrap.
@@ -347,8 +370,8 @@ pub fn Shell.run(edit self, command: Command) -> Next {
   }
 
   // A write that's asked for is carried out just as the device would, unless it crosses a page
-  // boundary and gets no yes. Nothing else but a load or a seal changes a byte.
-  claim if command is not :load(_) | :seal and old @image is some(was) {
+  // boundary and gets no yes. Nothing else but a load, a copy or a seal changes a byte.
+  claim if command is not :load(_) | :copy(_, _) | :seal and old @image is some(was) {
     @image is some(now) and match rules.requested_write(command, @catalog, was.memory) {
       some(write) if not pages.crosses_boundary(write) or dialog.confirm returned true =>
         succeeds and pages.is_carried_out(write, was.memory, now.memory)
@@ -360,6 +383,33 @@ pub fn Shell.run(edit self, command: Command) -> Next {
   // After a write to a field that didn't wrap, it reads as the value written, and no other changes.
   claim if command is :write(name, text) and old @image is some(was) {
     @image is some(now) and rules.reads_back(name, text, @catalog, was.memory, now.memory)
+  }
+
+  // A copy is such a write too, of the value in the named file. It's refused if there's no such
+  // write, and otherwise only if the file can't be read, or the user can't be warned or asked.
+  claim if command is :copy(name, file_name) and old @image is some(was) {
+    @image is some(now)
+      and if last Image.load(file_name) returned source {
+        match rules.requested_copy(name, @catalog, was.memory, source.memory) {
+          some(_) if dialog.show_warning failed or dialog.confirm failed => fails
+          some(write) if not pages.crosses_boundary(write) or dialog.confirm returned true =>
+            succeeds and pages.is_carried_out(write, was.memory, now.memory)
+          some(_) => now.memory == was.memory
+          none => fails
+        }
+      } else {
+        fails
+          and (rules.copy_target(name, @catalog, was.memory) is none
+            or images.refuse_pipe_or_device(file_name) failed
+            or Image.load(file_name) failed)
+      }
+  }
+
+  // After a copy that didn't wrap, the field reads as it does in that file, and no other changes.
+  claim if command is :copy(name, file_name) and succeeds and old @image is some(was) {
+    last Image.load(file_name) returned source
+      and @image is some(now)
+      and rules.reads_as_source(name, source.memory, @catalog, was.memory, now.memory)
   }
 
   // And that reading is what `read` prints.
@@ -385,12 +435,13 @@ pub fn Shell.run(edit self, command: Command) -> Next {
       }
   }
 
-  // Damage that an image came with is only sealed after a warning and a yes.
+  // Damage that an image came with, or that was copied into it, is only sealed after a warning and
+  // a yes.
   claim before Image.apply(_, _) {
-    if command is :seal
-        and old @image is some(was)
-        and rules.came_damaged(old @arrival, old @catalog, was.memory) {
-      has_agreed_to_seal()
+    if command is :seal and old @image is some(was) {
+      came_damaged = rules.came_damaged(old @arrival, old @catalog, was.memory)
+      not (came_damaged or old @has_copied_damage)
+        or has_agreed_to_seal(came_damaged, old @has_copied_damage)
     }
   }
 
@@ -398,8 +449,21 @@ pub fn Shell.run(edit self, command: Command) -> Next {
   claim if Shell.load returned _ {
     @image is some(now) and @arrival == rules.arrival_of(@catalog, now.memory)
   } else {
-    @arrival == if has_agreed_to_seal() { :trusted } else { old @arrival }
+    @arrival
+      == if has_agreed_to_seal(true, old @has_copied_damage) { :trusted } else { old @arrival }
   }
+
+  claim @has_copied_damage
+    == if command is :copy(name, file_name) {
+      old @has_copied_damage
+        or (Image.apply called
+          and last Image.load(file_name) returned source
+          and rules.is_damaged(name, @catalog, source.memory))
+    } else {
+      old @has_copied_damage
+        and Shell.load never returned _
+        and not (has_agreed_to_seal(true, true) or has_agreed_to_seal(false, true))
+    }
 
   // Only `save` changes a file: the one that it names, or else the image's own. If that could
   // destroy anything, it takes a yes.
@@ -434,10 +498,10 @@ pub fn Shell.run(edit self, command: Command) -> Next {
     Image.save returned _ or dialog.confirm returned false
   }
 
-  // It takes a yes to leave unsaved changes, or to load over them.
+  // It takes a yes to leave unsaved changes, or to load over them. A copy only reads an image.
   claim if old @image is some(was) and was.memory != was.saved {
     dialog.confirm(_, "Discard them?") returned true
-      or ((fails or result == :carry_on) and Image.load never called)
+      or ((fails or result == :carry_on) and (command is :copy(_, _) or Image.load never called))
   }
 
   // A load gives the image that the named file holds, unless it's declined or refused.

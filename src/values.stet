@@ -98,8 +98,27 @@ pub fn without_padding(text: [u8]) -> [u8] {
   text[..(text.find_last_where(byte => byte != 0) else -1) + 1]
 }
 
+// Whether the values are equal, apart from the zeros that pad a text.
+pub spec fn is_same_value(a: Value, b: Value) -> Bool {
+  if a is :text(x) and b is :text(y) {
+    return every i in 0..max(x.size, y.size) { (x.get(i) else 0) == (y.get(i) else 0) }
+  }
+
+  a == b
+}
+
 // Returns another field's value as this kind holds it, or none if it doesn't fit.
 pub fn Kind.fit(self, value: Value) -> Value? {
+  claim if result is some(fitted) { @can_hold(fitted) and is_same_value(fitted, value) }
+
+  // A text fits if only zeros are left over.
+  claim (result is not none)
+    == if self is :text(length) and value is :text(bytes) {
+      every i in length..bytes.size { bytes[i] == 0 }
+    } else {
+      @can_hold(value)
+    }
+
   if self is :text(length) and value is :text(bytes) {
     var padded = copy without_padding(bytes)
     if padded.size > length { return none }
