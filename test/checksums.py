@@ -59,3 +59,9 @@ addresses = range(1, SIZE - 1, 4)
 for address in reversed(addresses):
     memory[address:address + 4] = zlib.crc32(memory[address + 4:]).to_bytes(4, "big")
 expect_sealed([f"{at} c{at} crc32be {at + 4} {SIZE - 1}" for at in addresses], image, memory)
+
+# All of those cover the last byte, so a copy of it from the damaged image warns of each.
+Path("damaged").write_bytes(image)
+lines = [f"{at} c{at} crc32be {at + 4} {SIZE - 1}" for at in addresses] + [f"{SIZE - 1} end u8"]
+result = run(lines, memory, "copy end damaged")
+assert result.returncode == 0 and result.stderr.count("warning: damaged: ") == len(addresses)

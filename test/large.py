@@ -11,7 +11,8 @@ PAGE = 256
 
 rng = random.Random(1)
 memory = bytearray(b"\x01" + rng.randbytes(SIZE - 1))
-Path("image").write_bytes(memory)
+original = bytes(memory)
+Path("image").write_bytes(original)
 
 # The halves are at odd addresses, so one lies across each page boundary.
 addresses = list(range(1, SIZE - 1, 2))
@@ -33,6 +34,9 @@ def write(command, address, data):
 for address in addresses[:500] + [2 * PAGE - 1]:
     value = rng.uniform(-1, 1) * 10 ** rng.randint(-8, 4)
     write(f"write h{address} {value!r}", address, struct.pack("<e", value))
+
+for address in addresses[400:600] + [3 * PAGE - 1]:
+    write(f"copy h{address} image", address, original[address:address + 2])
 
 everything = rng.randbytes(SIZE)
 write(f"poke 1000 {everything.hex()}", 1000, everything)
@@ -57,3 +61,17 @@ for image, exit_code in [(largest, 0), (largest + b"\0", 2)]:
     )
     assert result.returncode == exit_code, result.stderr
 assert Path("copy").read_bytes() == b"\x01\x00\x3c" + largest[3:]
+
+# A text that fills the largest image can be copied, but nothing from a file with one more byte.
+text = b"x" * (len(largest) - 2)
+Path("wide1").write_text(f"version 1\npage {len(largest)}\n1 all text {len(text) + 1}")
+Path("wide2").write_text(f"version 2\npage {len(largest)}\n2 all text {len(text)}")
+Path("image").write_bytes(largest)
+for extra, exit_code in [(b"\0", 1), (b"", 0)]:
+    Path("source").write_bytes(b"\x02\0" + text + extra)
+    result = subprocess.run(
+        [os.environ["PROGRAM"], "wide1", "wide2", "--image", "image"],
+        input=b"copy all source\nsave", capture_output=True, timeout=120,
+    )
+    assert result.returncode == exit_code, result.stderr
+assert Path("image").read_bytes() == b"\x01" + text + b"\0"
