@@ -36,7 +36,7 @@
 - Only a yes to `Seal anyway?`, or loading a sound image, ends that question. Saving the image, mending it by hand and changing its version don't. A seal with nothing to change never asks.
 - An image whose version has no layout gets no warning at its load. Once it has a known version, a seal asks, unless the bytes as loaded were all ok with just that version put in. So the first seal of an erased chip asks too.
 - A move from one known version to another doesn't make a seal ask, since that's how a board is upgraded.
-- A copy of a damaged value warns only if the value fits, and before any question about wrapping. Once it's written, seals ask as they do for a damaged image, even if there was a yes before the copy.
+- A copy of a damaged value warns only if the value fits, and before any question about wrapping. Once it's written, seals ask as they do for a damaged image, even if there was a yes before the copy. A yes only counts for the damage that its warning named.
 - A copy looks for the field in the loaded image before it reads FILE. A value that doesn't fit gets `write`'s refusal, which doesn't name FILE.
 - `Save anyway?` is asked at every save of an image whose checksums aren't all ok under its current version, before the file is looked at.
 - A file name or a value is the rest of the line, including any `#`, and `~` isn't expanded. Only a line that starts with `#` is a comment. A paste of several lines is refused.

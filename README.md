@@ -34,6 +34,7 @@ Tab completes commands and field names, and the arrow keys bring back earlier li
 | `fields` | Lists every field, and marks those whose writes wrap. |
 | `read FIELD` | Shows a field's value. |
 | `write FIELD VALUE` | Sets a field, in one device write. |
+| `copy FIELD FILE` | Sets a field to the value that it has in another image. |
 | `dump [ADDRESS COUNT]` | Shows bytes in hex, or the whole image. |
 | `poke ADDRESS BYTES` | Writes hex bytes, in one device write. Two pokes can set a field that lies across pages. |
 | `check` | Says whether each checksum is ok, and is an error unless they all are. |
@@ -49,8 +50,9 @@ The exit code is 1 after such an error, and 2 if the arguments, a layout or the 
 
 ## Limits
 - A layout version is one byte, from 0 to 255. If your images have a wider one, only its first byte chooses the layout.
-- An image has at most 64 MiB. A larger file is neither loaded nor overwritten.
+- An image has at most 64 MiB. A larger file isn't loaded, copied from or overwritten.
 - If damage turned an image's version into another known one, whose checksums are all ok or which has none, the shell can't tell. A seal doesn't ask after a move from one known version to another, since that's how a board is upgraded.
+- A copy only notices damage in FILE if a checksum that covers the field isn't ok.
 
 ## Layout files
 There's one file for each version. It gives the version, the page size, and a line of `ADDRESS NAME TYPE` for each field, in any order. Byte 0 is always the field `version`.
@@ -83,7 +85,7 @@ A checksum is a field, `ADDRESS NAME TYPE FIRST LAST`, that covers the bytes at 
 | `crc16le`, `crc16be` | Polynomial 0x1021, starting at 0xffff, not reflected or inverted | 0x29b1 |
 | `crc32le`, `crc32be` | As in zip files | 0xcbf43926 |
 
-`write` and `poke` never update a checksum, so seal a patch before you save it:
+`write`, `copy` and `poke` never update a checksum, so seal a patch before you save it:
 
     out/eeprom examples/checksums/v3.layout
 
@@ -108,18 +110,40 @@ A load warns of each checksum that isn't ok. Sealing such an image would hide it
 
 A seal does a checksum that's covered before one that covers it, with one device write for each page, so it never wraps. It's refused if the image cuts off a checksum or its range. Both `check` and `seal` are refused if the version has no checksums, or no layout.
 
+## Copying from another image
+`copy FIELD FILE` takes the value that the field of that name has in FILE, under FILE's own layout version. FILE is read as it stands on disk, and never changed.
+
+    out/eeprom examples/*.layout --image examples/board.bin
+
+```
+loaded examples/board.bin (64 bytes): layout version 2, with 16-byte pages
+eeprom> copy serial examples/old.bin
+wrote 11 bytes at 0x0001
+  serial: "SN-004217" -> "SN-0007"
+eeprom> copy gain examples/old.bin
+wrote 2 bytes at 0x0010
+  gain: 1.5 (0x3e00) -> 1.099609375 (0x3c66)
+eeprom> save replacement.bin
+saved replacement.bin (64 bytes)
+```
+
+Both fields have to be whole numbers, or both half-precision, flags, texts or bytes. Their address, width, sign, byte order and bit may differ. A half-precision value keeps its exact bits, and a text is taken without its trailing zeros. A checksum can't be copied. From there it's a `write`: it's refused if the value doesn't fit, and asks first if it would wrap.
+
+If a checksum that covers the field in FILE isn't ok, the value may be damaged. The copy warns of that checksum, and `seal` then asks first, as it does for an image that was loaded damaged.
+
 ## What's proved
 Most of these are claims of `Shell.run`, which carries out every command (src/shell.stet), and of what it calls. No other code calls the image's one write method, or changes a file. The proofs start from a parsed command and parsed layouts, so reading a command line or a layout file, page size included, is only tested.
 
-- **Where bytes land.** A `write` or a `poke` puts byte i at the page's start plus (a + i) modulo the page size, and changes no other byte. Where a long write lands on a byte twice, the later one stays. The page size is that of the layout for the image's first byte, as the command begins. No other command but `load` and `seal` changes a byte.
+- **Where bytes land.** A `write`, a `copy` or a `poke` puts byte i at the page's start plus (a + i) modulo the page size, and changes no other byte. Where a long write lands on a byte twice, the later one stays. The page size is that of the layout for the image's first byte, as the command begins. No other command but `load` and `seal` changes a byte.
 - **The warning.** A write that crosses a page boundary is made only after each line of its warning has been printed, and the answer was yes. Printed means written to standard error without a failure, or sent to standard output if that alone leads to the terminal that you type at (src/dialog.stet). Any other valid write is made without a question. The list of changes that the warning is built from leaves out no field that the image has all of. That it lists nothing else is only tested, and so are the warning's words, and reading the answer from the input.
 - **No overlap.** No bit belongs to two fields of one layout (src/layouts.stet). How many bytes each type takes is only tested, and so is that names are unique.
 - **Reading back.** After a `write` that didn't wrap, `read` of that name prints the value written, even if it's the version. The other fields of that layout hold what they did. How a value is spelled, when it's typed or shown, is only tested.
+- **Copying.** After a `copy` that didn't wrap, the field reads as it does in the bytes that were read from FILE, apart from a text's trailing zeros, and the other fields of that layout hold what they did. A copy changes no file, and the image keeps its own file. It's refused just if FILE can't be loaded, either image lacks the field or cuts it off, the sorts differ, either is a checksum, the value doesn't fit, or its warning or question fails. The words of those refusals are only tested.
 - **Values.** A field's bytes stand for its value in the byte order and sign that its type gives (src/values.stet). Once it's been read from the line, a whole number, a checksum, a text or a list of bytes is stored whole or refused, and is never cut down (src/notation.stet).
 - **Checking.** `check` succeeds just if the image's version has checksums, the image has all of each one and its range, and each holds the value worked out for that range (src/checksums.stet). A `sum8` brings the sum to 0. That the CRCs are the ones in the table is only tested, and so are the lines that `check` and `seal` print.
 - **Sealing.** After a `seal` that wasn't refused or declined, every checksum is ok, and no byte outside the checksums has changed (src/sealing.stet). None of its writes crosses a page boundary. It's only refused if there are no checksums, one is cut off, or its question can't be asked or gets no answer. That a layout is refused just if a checksum covers itself is only tested.
-- **Damage.** An image with a checksum that isn't ok under its current version is only saved after a warning and a yes. One that had such a checksum when it was loaded gets a warning then, and is only sealed after another warning and a yes. Nothing but that yes or another load makes the shell forget. An image that came with no layout takes that yes too, if its bytes as loaded aren't all ok with its present version put in. The warnings at a load and a save are built from a list that leaves out no such checksum. Their words are only tested, and so is that a sound image gets neither question.
-- **Files.** `load` gives the bytes that were read from the named file. Only `save` changes a file, and all it does is hand the whole image to the library's safe replace. That takes a yes, unless the file was missing, or was the image's own and unchanged. A `load`, and the look at what a `save` would overwrite, read no more than 64 MiB, and never what was just seen to be a pipe or a device. What a crash or a second shell does to a save is only tested.
+- **Damage.** An image with a checksum that isn't ok under its current version is only saved after a warning and a yes. One that had such a checksum when it was loaded gets a warning then, and is only sealed after another warning and a yes. Nothing but that yes or another load makes the shell forget. An image that came with no layout takes that yes too, if its bytes as loaded aren't all ok with its present version put in. So does one that a value was copied into, if a checksum that covered it in FILE wasn't ok. The warnings at a load and a save are built from a list that leaves out no such checksum. Their words are only tested, and so are the warning at a copy, and that a sound image gets neither question.
+- **Files.** `load` gives the bytes that were read from the named file. Only `save` changes a file, and all it does is hand the whole image to the library's safe replace. That takes a yes, unless the file was missing, or was the image's own and unchanged. A `load`, a `copy`, and the look at what a `save` would overwrite, read no more than 64 MiB, and never what was just seen to be a pipe or a device. What a crash or a second shell does to a save is only tested.
 - **Unsaved changes.** `load` and `quit` only drop them after a yes, and the end of the input is refused unless it comes twice in a row (src/main.stet). That the shell then stays, or that a script exits with 1, is only tested, as are Ctrl-C and the words of the warnings about files and unsaved changes.
 - **A script's answers.** A script only gets past a question if the one line that it then reads is y, yes, n or no (src/dialog.stet). Otherwise that command changes no file, no more lines are read, and the loop over commands ends with 1 or fails (src/main.stet). That the program then exits with 1, that those four answers are always accepted, and the error's words are only tested.
 - **Refusals.** A command that's refused leaves the image in the shell as it was.
@@ -129,5 +153,5 @@ Most of these are claims of `Shell.run`, which carries out every command (src/sh
 - Half-precision decimals are tested on every finite value, and on both sides of every midpoint.
 - The CRCs are tested on the table's values and against a model that works a bit at a time. A script compares the 16-bit and 32-bit ones with Python's, and seals a 64 MiB image, a chain of 262,000 checksums, and 20,000 that each cover all the later ones.
 - Saving is tested against kills, power cuts, failing disks and a second shell.
-- Generated sessions are compared with a model of the specification, in every line that's printed and every file that's saved (src/model_session.tests). Each has three random layouts, with fields and checksums of every type and pages of 1 to 256 bytes, and switches among them by loads and writes. At a terminal, they include refused commands. Scripts are also run with a blank line, or another that's no answer, after a random question.
+- Generated sessions are compared with a model of the specification, in every line that's printed and every file that's saved (src/model_session.tests). Each has three random layouts, with fields and checksums of every type and pages of 1 to 256 bytes. It switches among them by loads and writes, and copies fields between them. At a terminal, sessions include refused commands. Scripts are also run with a blank line, or another that's no answer, after a random question.
 - Completion and `dump` are tested on examples. Scripts try the built program at a real terminal, with standard error redirected or full, on a 512 KB image with 262,000 fields, and on one of 64 MiB.

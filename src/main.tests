@@ -973,9 +973,7 @@ test "mending a damaged version doesn't let a seal hide the rest of the damage" 
 }
 
 // An image of version 1.
-const old_board: [u8] = [
-  0x01, 0x53, 0x4e, 0x2d, 0x30, 0x30, 0x30, 0x37, 0x00, 0x00, 0x66, 0x3c, 0xff, 0xff, 0xff, 0xff,
-]
+const old_board: [u8] = embed "../examples/old.bin"
 
 fn with_sources(scene: fn()) {
   with_checksums(() => {
