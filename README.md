@@ -132,20 +132,30 @@ Both fields have to be whole numbers, or both half-precision, flags, texts or by
 If a checksum that covers the field in FILE isn't ok, the value may be damaged. The copy warns of that checksum, and `seal` then asks first, as it does for an image that was loaded damaged.
 
 ## What's proved
-Most of these are claims of `Shell.run`, which carries out every command (src/shell.stet), and of what it calls. No other code calls the image's one write method, or changes a file. The proofs start from a parsed command and parsed layouts, so reading a command line or a layout file, page size included, is only tested.
+Most of these are claims of `Shell.run`, which carries out every command (src/shell.stet), and of what it calls. No other code changes the image's bytes, or a file.
 
-- **Where bytes land.** A `write`, a `copy` or a `poke` puts byte i at the page's start plus (a + i) modulo the page size, and changes no other byte. Where a long write lands on a byte twice, the later one stays. The page size is that of the layout for the image's first byte, as the command begins. No other command but `load` and `seal` changes a byte.
-- **The warning.** A write that crosses a page boundary is made only after each line of its warning has been printed, and the answer was yes. Printed means written to standard error without a failure, or sent to standard output if that alone leads to the terminal that you type at (src/dialog.stet). Any other valid write is made without a question. The list of changes that the warning is built from leaves out no field that the image has all of. That it lists nothing else is only tested, and so are the warning's words, and reading the answer from the input.
+These gaps apply to every rule below:
+- Reading a typed line or a layout file, page size included, is only tested. The proofs start from what was read.
+- The wording of what's printed is only tested, including how a value is spelled.
+- It's only tested that a file which can be read or written isn't refused.
+- The proofs don't rule out a crash, which would lose unsaved changes.
+
+The rules:
+- **Where bytes land.** A `write`, a `copy` or a `poke` at address a puts byte i at the page's start plus (a + i) modulo the page size, and changes no other byte. Where a long write lands on a byte twice, the later one stays. The page size is that of the image's version as the command begins. Only these commands, `load` and `seal` change a byte.
+- **The warning.** A write that crosses a page boundary is only made after its whole warning has been printed, and you've said yes. Any other valid write is made without a question. Printed means sent to standard error, or to standard output if only that leads to your terminal (src/dialog.stet). The warning is built from a list of every field that would change, apart from any that the image cuts off. That it lists nothing else is only tested.
 - **No overlap.** No bit belongs to two fields of one layout (src/layouts.stet). How many bytes each type takes is only tested, and so is that names are unique.
-- **Reading back.** After a `write` that didn't wrap, `read` of that name prints the value written, even if it's the version. The other fields of that layout hold what they did. How a value is spelled, when it's typed or shown, is only tested.
-- **Copying.** After a `copy` that didn't wrap, the field reads as it does in the bytes that were read from FILE, apart from a text's trailing zeros, and the other fields of that layout hold what they did. A copy changes no file, and the image keeps its own file. It's refused just if FILE can't be loaded, either image lacks the field or cuts it off, the sorts differ, either is a checksum, the value doesn't fit, or its warning or question fails. The words of those refusals are only tested.
-- **Values.** A field's bytes stand for its value in the byte order and sign that its type gives (src/values.stet). Once it's been read from the line, a whole number, a checksum, a text or a list of bytes is stored whole or refused, and is never cut down (src/notation.stet).
-- **Checking.** `check` succeeds just if the image's version has checksums, the image has all of each one and its range, and each holds the value worked out for that range (src/checksums.stet). A `sum8` brings the sum to 0. That the CRCs are the ones in the table is only tested, and so are the lines that `check` and `seal` print.
-- **Sealing.** After a `seal` that wasn't refused or declined, every checksum is ok, and no byte outside the checksums has changed (src/sealing.stet). None of its writes crosses a page boundary. It's only refused if there are no checksums, one is cut off, or its question can't be asked or gets no answer. That a layout is refused just if a checksum covers itself is only tested.
-- **Damage.** An image with a checksum that isn't ok under its current version is only saved after a warning and a yes. One that had such a checksum when it was loaded gets a warning then, and is only sealed after another warning and a yes. Nothing but that yes or another load makes the shell forget. An image that came with no layout takes that yes too, if its bytes as loaded aren't all ok with its present version put in. So does one that a value was copied into, if a checksum that covered it in FILE wasn't ok. The warnings at a load and a save are built from a list that leaves out no such checksum. Their words are only tested, and so are the warning at a copy, and that a sound image gets neither question.
-- **Files.** `load` gives the bytes that were read from the named file. Only `save` changes a file, and all it does is hand the whole image to the library's safe replace. That takes a yes, unless the file was missing, or was the image's own and unchanged. A `load`, a `copy`, and the look at what a `save` would overwrite, read no more than 64 MiB, and never what was just seen to be a pipe or a device. What a crash or a second shell does to a save is only tested.
-- **Unsaved changes.** `load` and `quit` only drop them after a yes, and the end of the input is refused unless it comes twice in a row (src/main.stet). That the shell then stays, or that a script exits with 1, is only tested, as are Ctrl-C and the words of the warnings about files and unsaved changes.
-- **A script's answers.** A script only gets past a question if the one line that it then reads is y, yes, n or no (src/dialog.stet). Otherwise that command changes no file, no more lines are read, and the loop over commands ends with 1 or fails (src/main.stet). That the program then exits with 1, that those four answers are always accepted, and the error's words are only tested.
+- **Reading back.** After a `write` that didn't wrap, `read` of that name prints the value written, even if it's the version. The other fields of that layout hold what they did. Rounding a decimal to half precision is only tested, and so is refusing one that's too large.
+- **Copying.** After a `copy` that didn't wrap, the field reads as it does in FILE, apart from a text's trailing zeros. The other fields of that layout hold what they did. A copy changes no file, and the image keeps its own file. It's refused if FILE can't be loaded, either image lacks the field or cuts it off, the sorts differ, either is a checksum, or the value doesn't fit. Otherwise it's only refused if its warning can't be printed, or its question gets no answer.
+- **Values.** A field's bytes stand for its value in the byte order and sign that its type gives (src/values.stet). A whole number, a checksum, a text or a list of bytes is stored whole or refused, and is never cut down (src/notation.stet).
+- **Checking.** `check` succeeds if the image's version has checksums and they're all ok, and is refused otherwise. A checksum is ok if it holds the value worked out for its range, and the image cuts off neither it nor that range (src/checksums.stet). A `sum8` brings the sum to 0. That the CRCs are the ones in the table is only tested.
+- **Sealing.** After a `seal` that wasn't refused or declined, every checksum is ok, and no byte outside the checksums has changed (src/sealing.stet). None of its writes crosses a page boundary. It's only refused if there are no checksums, one is cut off, or its question can't be asked or gets no answer. Finding a checksum that covers itself, and refusing its layout, is only tested.
+- **Damage.** If a checksum of the image's current version isn't ok, a load warns of it, and a save takes a warning and a yes. Those warnings are built from a list of every such checksum. A seal takes a warning and a yes in the three cases below, until you've given that yes or loaded another image. The warning at the copy itself is only tested, and so is that a sound image gets neither question.
+  - A checksum wasn't ok when the image was loaded.
+  - The image was loaded with a version that has no layout, and mending that byte alone wouldn't have made its checksums ok.
+  - A value was copied in, and a checksum that covered it in FILE wasn't ok.
+- **Files.** `load` gives the bytes of the named file. Only `save` changes a file, and all it does is hand the whole image to the library's safe replace. That takes a yes, unless the file was missing, or was the image's own and unchanged. `load`, `copy` and `save` read no more than 64 MiB of a file, and look first that it isn't a pipe or a device. What a crash or a second shell does to a save is only tested.
+- **Unsaved changes.** `load` and `quit` only drop them after a yes. The end of the input, such as Ctrl-D, is an error while there are any, unless it comes twice in a row (src/main.stet). That the shell stays open after that error is only tested, and so is Ctrl-C.
+- **Scripts.** A script only gets past a question if its next line is y, yes, n or no (src/dialog.stet). Otherwise that command changes no file, and no more lines are read (src/main.stet). That those four answers are always accepted is only tested. So are the program's exit codes, and that any other error, such as a failed `check`, stops a script.
 - **Refusals.** A command that's refused leaves the image in the shell as it was.
 
 ## What's checked at run time, or only tested
