@@ -15,7 +15,7 @@ The input is the size that README.md names, a 512 KB image with 262,000 fields. 
 - **What it did:** it saved the image after 299 s. Each doubling of the table takes about four times as long: 32,000 fields in 64 KB took 4.5 s, 65,000 took 21 s, and 131,000 took 83 s.
 
 ### For the owner to decide
-I saw each of these, and don't count them as bugs. The documents give or imply the first five.
+I saw each of these, and don't count them as bugs. The documents give or imply the first four.
 
 1. **A copy from an image whose version byte is damaged takes the wrong bytes, and nothing warns.** Flip one bit of good.bin, so that byte 0 is 2, and call it v2.bin. With the layouts for versions 1 to 3, on good.bin, `copy gain v2.bin` gives `gain: 1.5 (0x3e00) -> 35.875 (0x507c)`, which is half of a CRC. `seal`, `save` and `check` then pass with no question. Should a copy say which layout version it read FILE under, as `load` does?
 2. **Damage is forgotten once it's saved under a version with no checksums.** Set byte 0x13 of good.bin to 0x7e, and call it bad.bin. On board.bin, `copy gain bad.bin` warns, but `save out.bin` asks nothing. After `load out.bin` and `write version 3`, `seal` asks nothing either, and the NaN has good checksums. Should that save ask?
