@@ -1,7 +1,7 @@
 # Notes
 
 ## Open questions about the spec
-1. Should a copy from a damaged image be just like a `write`? The ticket says that every copy is, but a `seal` would then hide that damage with no warning at all, against rule 11. So if a checksum that covers the field in FILE isn't ok, the copy warns of it, and the next seal asks. Damage elsewhere in FILE isn't copied, and gets neither.
+None.
 
 ## Rules that must always hold
 1. A write puts each byte where the device would: byte i goes to the page's start plus (a + i) modulo the page size. No other byte changes.
@@ -39,7 +39,10 @@
 - A copy of a damaged value warns only if the value fits, and before any question about wrapping. Once it's written, seals ask as they do for a damaged image, even if there was a yes before the copy. A yes only counts for the damage that its warning named.
 - A copy looks for the field in the loaded image before it reads FILE. A value that doesn't fit gets `write`'s refusal, which doesn't name FILE.
 - `Save anyway?` is asked at every save of an image whose checksums aren't all ok under its current version, before the file is looked at.
-- A file name or a value is the rest of the line, including any `#`, and `~` isn't expanded. Only a line that starts with `#` is a comment. A paste of several lines is refused.
+- A file name or a value is the rest of the line, including any `#`. Quotes are part of a file's name, and `~` isn't expanded. Only a line that starts with `#` is a comment. A paste of several lines is refused.
+- A script's last line is run even if it has no line ending.
+- The line editor drops or replaces a byte that isn't UTF-8, so a text needs `\xNN` for one.
+- If `--image` is given more than once, the last one counts.
 - At a terminal, Enter alone, Ctrl-C and Ctrl-D answer a question with no, except that a dumb terminal takes Ctrl-D as an error.
 - A script's answer is a blank line if it has only white space, of any kind, such as a no-break space. Between commands, a line is skipped if it has only spaces, tabs, carriage returns or form feeds.
 - `save FILE` makes that the image's file from then on. Saving asks first if the file exists under another name than the image's, or has changed since it was loaded or saved. A save follows a symbolic link, but another hard link to the file keeps the old bytes.

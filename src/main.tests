@@ -110,6 +110,12 @@ test "the shell doesn't start with a bad layout or image" with scenarios {
   })
 }
 
+test "the last --image counts" with scenarios {
+  with_tool(() => {
+    expect run_command("v2 -i short --image board") == CommandResult { stdout: loaded }
+  })
+}
+
 test "a write that stays in its page reads back, and asks nothing" with scenarios {
   with_tool(() => {
     result = on_board("write gain 0.1\nread gain\nwrite debug on\nread heater\nwrite trim -3\nsave")
