@@ -1,42 +1,23 @@
 #!/usr/bin/env python3
 """Drives the built program, $PROGRAM, through a real terminal."""
 import os
-import pty
-import select
 import signal
 import subprocess
-import time
 from pathlib import Path
+
+from driver import Terminal
 
 Path("layout").write_text("version 1\npage 4\n1 first u8\n3 across u16be\n")
 ORIGINAL = bytes([1, 0, 0, 0, 0, 0, 0, 0])
 
 
-class Session:
+class Session(Terminal):
     def __init__(self, errors=None, term="xterm"):
         """Standard error goes to the file `errors`, if there is one."""
         Path("image").write_bytes(ORIGINAL)
-        self.pid, self.terminal = pty.fork()
-        if self.pid == 0:
-            if errors:
-                os.dup2(os.open(errors, os.O_WRONLY | os.O_CREAT), 2)
-            os.execve(os.environ["PROGRAM"], ["eeprom", "layout", "-i", "image"], {"TERM": term})
+        outputs = {2: os.open(errors, os.O_WRONLY | os.O_CREAT)} if errors else {}
+        super().__init__(["layout", "-i", "image"], term, outputs)
         self.press("", "eeprom> ")
-
-    def press(self, keys, *expected):
-        """Types the keys, and waits for each of the texts in turn."""
-        os.write(self.terminal, keys.encode())
-        seen = b""
-        deadline = time.monotonic() + 30
-        for text in expected:
-            while text.encode() not in seen:
-                assert time.monotonic() < deadline, f"expected {text!r}, but got {seen!r}"
-                if select.select([self.terminal], [], [], 1)[0]:
-                    seen += os.read(self.terminal, 4096)
-            seen = seen.partition(text.encode())[2]
-
-    def exit_code(self):
-        return os.waitstatus_to_exitcode(os.waitpid(self.pid, 0)[1])
 
 
 signal.alarm(120)
