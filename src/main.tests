@@ -1,5 +1,6 @@
 // These tests run the real main on a simulated machine.
 import codec
+import tasks
 import extra/tui
 import server/scenarios {
   HostProcess, CommandResult, check_all_or_nothing, check_concurrent, becomes_true, read_file_bytes,
@@ -599,6 +600,21 @@ test "wherever any terminal waits, Ctrl-C goes back to the prompt and changes no
     press(process, "save\r", "saved board (64 bytes)\neeprom>")
     expect read_file_bytes("board") == trimmed_board() and read_file_bytes("blank") == [0xff, 0xff]
     expect not screen(process).contains("error")
+  })
+}
+
+test "whenever a signal comes, a dumb terminal doesn't run the rest of a line" with scenarios {
+  delay = each(0ms, 1ms, 5ms, 20ms, 100ms)
+  with_tool(() => {
+    process = start_command("TERM=dumb v2 -i board", has_terminal: true)
+    press(process, "", "eeprom>")
+    process.type_text("#{" ".repeat(4000)}save out\r")
+    _ = tasks.sleep(delay)
+    process.signal(:int)
+    expect process.wait_for_exit(1m) is none
+
+    press(process, "read trim\r", "trim = -3\neeprom>")
+    expect read_file_bytes("out") is none
   })
 }
 

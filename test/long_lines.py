@@ -1,7 +1,10 @@
 #!/usr/bin/env python3
 """Types long lines at the built program, $PROGRAM, which has to run each whole or not at all."""
+import itertools
 import os
+import random
 import subprocess
+import time
 from pathlib import Path
 
 from driver import Terminal
@@ -63,3 +66,47 @@ result = subprocess.run(
 )
 assert result.returncode == 1 and "note takes at most 4,500 bytes" in result.stderr
 assert Path("image").read_bytes() == image_with("y" * 4400)
+
+# Whatever its length, and however it starts and ends, a line counts in full or is refused. The
+# limit counts every byte, including those of a byte-order mark, which the shell then drops.
+rng = random.Random(1)
+lengths = [*range(4091, 4100), *(rng.randrange(20, 4091) for _ in range(3)), 4500, 8191, 20_000]
+for options in PLAIN_TERMINALS:
+    terminal, note = start(**options), ""
+    for length, mark, ending in itertools.product(lengths, ["", "\ufeff"], ["\r", "\x04\x04"]):
+        command = f"{mark}write note "
+        room = length - len(command.encode())
+        text = rng.choice("abcµ") * (room // 2)
+        text += "d" * (room - len(text.encode()))
+        shown = terminal.press(command + text + ending, "eeprom> ")
+        note = text if length < 4095 else note
+        expect_note(terminal, note)
+        assert (TOO_LONG in shown) == (length >= 4095)
+
+    # An answer is a line too, and this one is no yes.
+    terminal.press("poke 8191 0001\r", "Write anyway?")
+    terminal.press(f"y{' ' * 5000}or rather not\r", TOO_LONG, "eeprom> ")
+    leave(terminal)
+
+# The line editor only has the keys while its prompt is up. A dump that isn't being read holds that
+# off, so the terminal collects the line, or the start of it.
+for length, is_finished in itertools.product([100, 4094, 4095, 4096, 4400], [True, False]):
+    terminal = start()
+    terminal.press("dump\r", "0x0010  00")
+    text = "y" * (length - len("write note "))
+    terminal.press(f"write note {text}" + "\r" * is_finished)
+    time.sleep(0.2)  # The terminal takes keys in the background.
+    if not is_finished:
+        terminal.press("", "0x1fff0", "eeprom> ")
+        terminal.press("end\r")
+        text += "end"
+    is_whole = len(f"write note {text}") < 4095
+    terminal.press("", "wrote 4,500 bytes" if is_whole else TOO_LONG, "eeprom> ")
+    expect_note(terminal, text if is_whole else "")
+    leave(terminal)
+
+# Nothing is dropped from a line that follows right behind another.
+terminal = start()
+terminal.press(f"read note\rwrite note {'y' * 4400}\r", "wrote 4,500 bytes", "eeprom> ")
+expect_note(terminal, "y" * 4400)
+leave(terminal)
