@@ -17,6 +17,7 @@ None.
 11. Damage that an image came with is never sealed until I've been warned and have said yes.
 12. After a copy that didn't wrap, the field reads as the value that FILE holds, and every other field reads as it did.
 13. A copy changes no file.
+14. No command runs on part of a line that I typed.
 
 ## Other rules
 - The layout version is the image's first byte alone.
@@ -44,6 +45,7 @@ None.
 - The line editor drops or replaces a byte that isn't UTF-8, so a text needs `\xNN` for one.
 - If `--image` is given more than once, the last one counts.
 - At a terminal, Enter alone, Ctrl-C and Ctrl-D answer a question with no, except that a dumb terminal takes Ctrl-D as an error.
+- At a terminal, an answer has the same limit on its length as a command, and one that's too long refuses its command. Without the line editor, a line that's being read just as Ctrl-C comes is refused.
 - A script's answer is a blank line if it has only white space, of any kind, such as a no-break space. Between commands, a line is skipped if it has only spaces, tabs, carriage returns or form feeds.
 - `save FILE` makes that the image's file from then on. Saving asks first if the file exists under another name than the image's, or has changed since it was loaded or saved. A save follows a symbolic link, but another hard link to the file keeps the old bytes.
 - No file of more than 64 MiB is loaded, copied from or overwritten. `load`, `copy` and `save` also refuse a pipe or a device, but `--image` may be a pipe.

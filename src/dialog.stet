@@ -2,13 +2,12 @@
 import io
 import printf
 import screen_io { Interrupted, ScreenIo }
-import sockets
 import system
-import tasks
 import terminal { NoTerminal }
 import extra/prompt
 import extra/term_ui as ui
 import ./commands { Refusal }
+import ./typing
 
 // Prints a line that may have a file's name or other outside text in it.
 pub fn say(line: Str) { Console.print(printf.replace_control_chars(line)) }
@@ -41,18 +40,8 @@ pub fn report(message: Str) {
   complain(message) catch _ {}
 }
 
-// Ctrl-C gives a blank line, as it does in the editor.
-fn read_typed_line() -> List<u8>? {
-  sockets.receive_signals([:int], signals => {
-    tasks.cancel_when(() => io.read_stdin_line(system.no_limit), () => { _ = signals.next() })
-  }) catch io.Error { reason: :canceled, .. } {
-    _ = Stderr.write("\n")
-    return some([])
-  }
-}
-
 fn read_plain_line() -> Text? {
-  line = try if is_script() { io.read_stdin_line(system.no_limit) } else { read_typed_line() }
+  line = try if is_script() { io.read_stdin_line(system.no_limit) } else { typing.read_line() }
   line.into_text() else fail Refusal { message: "the line isn't UTF-8" }
 }
 
