@@ -1,7 +1,7 @@
 # Notes
 
 ## Open questions about the spec
-None.
+1. Is it enough to refuse a typed line by its length? If I paste too much at a terminal without the line editor, and erase some of it before Enter, the shell gets a shorter line and can't tell that it was cut. That breaks rule 14. The same goes for a line that's typed and erased ahead of the editor's prompt. Ruling it out would take the shell doing its own echo and erasing at all times.
 
 ## Rules that must always hold
 1. A write puts each byte where the device would: byte i goes to the page's start plus (a + i) modulo the page size. No other byte changes.
@@ -45,7 +45,7 @@ None.
 - The line editor drops or replaces a byte that isn't UTF-8, so a text needs `\xNN` for one.
 - If `--image` is given more than once, the last one counts.
 - At a terminal, Enter alone, Ctrl-C and Ctrl-D answer a question with no, except that a dumb terminal takes Ctrl-D as an error.
-- At a terminal, an answer has the same limit on its length as a command, and one that's too long refuses its command. Without the line editor, a line that's being read just as Ctrl-C comes is refused.
+- Without the line editor, an answer has the same limit on its length as a command, and a line that's being read just as Ctrl-C comes is refused.
 - A script's answer is a blank line if it has only white space, of any kind, such as a no-break space. Between commands, a line is skipped if it has only spaces, tabs, carriage returns or form feeds.
 - `save FILE` makes that the image's file from then on. Saving asks first if the file exists under another name than the image's, or has changed since it was loaded or saved. A save follows a symbolic link, but another hard link to the file keeps the old bytes.
 - No file of more than 64 MiB is loaded, copied from or overwritten. `load`, `copy` and `save` also refuse a pipe or a device, but `--image` may be a pipe.

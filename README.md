@@ -51,7 +51,7 @@ The exit code is 1 after such an error, and 2 if the arguments, a layout or the 
 ## Limits
 - A layout version is one byte, from 0 to 255. If your images have a wider one, only its first byte chooses the layout.
 - An image has at most 64 MiB. A larger file isn't loaded, copied from or overwritten.
-- Where the line editor can't be drawn, as with `TERM=dumb` or under `2>&1 | cat`, a typed line has at most 4,094 bytes. A longer one is refused, since the terminal may have cut it down. Scripts and the line editor take longer lines.
+- Where the line editor can't be drawn, as with `TERM=dumb` or under `2>&1 | cat`, a typed line has at most 4,094 bytes. A longer one is refused, since the terminal may have cut it down. Scripts and the line editor take longer lines, though the editor also refuses one that was typed before its prompt came up and may have been cut. If you erase part of a line after the terminal has cut it, the shell can't tell.
 - If damage turned an image's version into another known one, whose checksums are all ok or which has none, the shell can't tell. A seal doesn't ask after a move from one known version to another, since that's how a board is upgraded.
 - A copy only notices damage in FILE if a checksum that covers the field isn't ok.
 

@@ -50,27 +50,19 @@ pub fn is_script() -> Bool { not Terminal.is_terminal(:input) }
 const label = "eeprom> "
 
 // Reads commands, and remembers this session's for the arrow keys and Ctrl-R.
-pub type CommandReader { editor: prompt.Input }
+pub type CommandReader { editor: typing.Editor }
 
-pub fn CommandReader.new() -> CommandReader {
-  CommandReader { editor: prompt.Input.new(label, []) }
-}
+pub fn CommandReader.new() -> CommandReader { CommandReader { editor: typing.Editor.new(label) } }
 
 // Returns none at the end of the input. Ctrl-C gives a blank line.
 pub fn CommandReader.read(edit self, complete: fn(Str) -> ui.Completions) -> Text? {
   if is_script() { return read_plain_line() }
 
-  typed = terminal.prompt(screen => with ScreenIo = screen {
-    @editor.read(complete)
-  }) catch NoTerminal {
+  typed = @editor.read(complete) catch NoTerminal {
     // This terminal can't draw the editor, as when TERM is dumb.
     _ = Stderr.write(label)
     return read_plain_line()
   }
-
-  // Keep Ctrl-C a key until the next prompt. As a signal, it would end the shell if it came just as
-  // that prompt opened, even though main ignores it.
-  _ = Terminal.set_input_mode(:no_echo)
 
   match typed {
     :text(line) => line

@@ -3,9 +3,13 @@
 // Whenever the line editor isn't open, it's the terminal that collects a line. It keeps the first
 // 4,095 bytes and the line ending, and drops the rest without a sign.
 import io
+import screen_io { ScreenIo }
 import sockets
 import system
 import tasks
+import terminal
+import extra/prompt
+import extra/term_ui as ui
 import ./commands { Refusal }
 
 // A line of this many bytes may have had more.
@@ -66,4 +70,72 @@ pub fn read_line() -> List<u8>? {
   if (typed.strip_suffix("\n") else typed).size >= kept_bytes { fail too_long() }
   line = typed.strip_suffix("\r\n") else typed.strip_suffix("\n") else typed
   copy (line.strip_prefix("\u{feff}") else line)
+}
+
+// The bytes on their way to the line editor: the first, if that was read already, and how many it
+// has had. Its tasks can only share those through a port.
+port Keys {
+  take_first() -> u8?
+  add(count: Size)
+}
+
+shared type KeyTally { first: u8? = none, count: Int = 0 }
+
+KeyTally is Keys {
+  fn take_first(edit self) -> u8? { @first.take() }
+  fn add(edit self, count: Size) { @count += count }
+}
+
+type TalliedScreen {}
+
+TalliedScreen is ScreenIo {
+  forward size, palette, is_full_screen, hold, release, draw, write, wait_for_resize, suspend
+
+  fn read(self, max_bytes: Size) -> ScreenIo.read {
+    answer: ScreenIo.read = match Keys.take_first() {
+      some(byte) => :bytes([byte])
+      none => ScreenIo.read(max_bytes)
+    }
+
+    match answer {
+      :bytes(bytes) => Keys.add(bytes.size)
+      :closed | :timed_out | :canceled | :malformed => {}
+    }
+
+    answer
+  }
+}
+
+// The line editor. It takes a line of any length, unless that was typed ahead and may have been
+// cut.
+pub type Editor { input: prompt.Input, has_opened: Bool = false }
+
+pub fn Editor.new(label: Str) -> Editor { Editor { input: prompt.Input.new(label, []) } }
+
+// Fails with NoTerminal if the editor can't be drawn.
+pub fn Editor.read(edit self, complete: fn(Str) -> ui.Completions) -> prompt.LineResult {
+  // Until the terminal is raw, a line can only be read if it's finished.
+  finished = if @has_opened { read_waiting_byte() } else { none }
+  var tally = KeyTally {}, was_typed_ahead = false
+  line = terminal.prompt(screen => {
+    _ = Terminal.set_input_mode(:raw)
+    tally.first = finished else read_waiting_byte()
+    was_typed_ahead = tally.first is not none
+    with ScreenIo = screen, Keys = edit tally, ScreenIo = TalliedScreen {} { @input.read(complete) }
+  })
+
+  // Keep Ctrl-C a key until the next prompt. As a signal, it would end the shell if it came just as
+  // that prompt opened, even though main ignores it.
+  _ = Terminal.set_input_mode(:no_echo)
+  @has_opened = true
+
+  // A line that wasn't finished may go on after the place where it was cut.
+  size = tally.count - 1  // The last byte was Enter.
+  may_be_cut = was_typed_ahead and (size == kept_bytes or (size > kept_bytes and finished is none))
+  if line is :text(_) and may_be_cut {
+    @input.pop_history()
+    fail too_long()
+  }
+
+  line
 }

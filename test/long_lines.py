@@ -110,3 +110,14 @@ terminal = start()
 terminal.press(f"read note\rwrite note {'y' * 4400}\r", "wrote 4,500 bytes", "eeprom> ")
 expect_note(terminal, "y" * 4400)
 leave(terminal)
+
+# A line can also be typed before the shell has started, here while it waits for its layout.
+os.mkfifo("slow")
+Path("image").write_bytes(image_with(""))
+terminal = Terminal(["slow", "-i", "image"])
+terminal.press(f"write note {'y' * 4400}\r")
+time.sleep(0.2)
+Path("slow").write_text(Path("layout").read_text())
+terminal.press("", TOO_LONG, "eeprom> ")
+terminal.press("\x1b[A\rread note\r", 'note = ""', "eeprom> ")  # It isn't in the history.
+leave(terminal)
