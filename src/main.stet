@@ -25,6 +25,7 @@ Options is cli.Cli { layouts as "LAYOUT", image as "-i --image FILE" }
 claim never uses images.Image.apply except [Shell.run]
 claim never uses files except [files.read, Shell.run]
 claim never uses images.Image.load except [start, Shell.run]
+claim never uses Shell.run except [take_command]
 
 // Only `dialog.confirm` reads anything but commands, so its claims say what counts as an answer.
 claim never uses Stdin except [CommandReader.read, dialog.confirm]
@@ -64,6 +65,11 @@ fn take_command(edit shell: Shell, edit reader: CommandReader, edit has_input_en
     shell.image == old shell.image
       and fails
         == (not old has_input_ended and shell.image is some(image) and image.memory != image.saved)
+  }
+
+  // No command runs once earlier output has been lost to a closed pipe, which a flush would report.
+  claim before Shell.run(_, _) {
+    any Stdout.flush() returned outcome { outcome is not :failed(:closed) }
   }
 
   is_repeat = replace(edit has_input_ended, false)

@@ -5,6 +5,7 @@ import select
 import signal
 import subprocess
 import time
+from pathlib import Path
 
 
 class Terminal:
@@ -45,6 +46,11 @@ class Terminal:
                     shown += os.read(self.terminal, 65536)
             at = shown.find(text.encode(), at) + len(text)
         return shown.decode(errors="replace")
+
+    def wait_until_idle(self):
+        """A plain prompt is printed a moment before the shell starts to listen for Ctrl-C."""
+        while Path(f"/proc/{self.pid}/stat").read_text().rpartition(") ")[2].startswith("R"):
+            time.sleep(0.01)
 
     def exit_code(self):
         """Waits for the program to end. Returns None if it's still running after 10 seconds."""
