@@ -18,6 +18,7 @@
 12. After a copy that didn't wrap, the field reads as the value that FILE holds, and every other field reads as it did.
 13. A copy changes no file.
 14. No command runs on part of a line that I typed.
+15. Once a command's output has been lost to a closed pipe, no later command runs.
 
 ## Other rules
 - The layout version is the image's first byte alone.
@@ -50,6 +51,6 @@
 - `save FILE` makes that the image's file from then on. Saving asks first if the file exists under another name than the image's, or has changed since it was loaded or saved. A save follows a symbolic link, but another hard link to the file keeps the old bytes.
 - No file of more than 64 MiB is loaded, copied from or overwritten. `load`, `copy` and `save` also refuse a pipe or a device, but `--image` may be a pipe.
 - With unsaved changes, `load` and `quit` ask first. The end of a script is then an error, and Ctrl-D warns once and leaves if it's pressed again before any other line.
-- At a terminal, Ctrl-C doesn't end the shell, and doesn't stop a command that's running. Killing the shell, closing the terminal, or closing a pipe that it prints to ends it without saving.
+- At a terminal, Ctrl-C doesn't end the shell, and doesn't stop a command that's running. Killing the shell, closing the terminal, or closing a pipe that it prints to ends it without saving. That goes for standard error's pipe too, and after Ctrl-C. The shell only notices when it next prints there, so that one command is still carried out, even if it's a `save`.
 - Warnings, questions and errors go to standard error. If only that is redirected from the terminal, they're shown on the terminal too. A command whose warning can't be printed is refused.
 - History isn't kept between sessions.

@@ -46,7 +46,7 @@ You can pipe in a script, which stops at its first error. The line after a quest
 
     printf 'write cycles 88\ny\nsave wrapped.bin\n' | out/eeprom examples/*.layout -i examples/board.bin
 
-The exit code is 1 after such an error, and 2 if the arguments, a layout or the `--image` can't be used.
+The exit code is 1 after such an error, and 2 if the arguments, a layout or the `--image` can't be used. If a pipe that the shell prints to closes, as when Ctrl-C ends `tee`, the shell ends without saving, and its exit code isn't 0. To log a session, use `2>&1 | tee -i log`, which outlives Ctrl-C.
 
 ## Limits
 - A layout version is one byte, from 0 to 255. If your images have a wider one, only its first byte chooses the layout.

@@ -9,6 +9,22 @@ import extra/term_ui as ui
 import ./commands { Refusal }
 import ./typing
 
+// A pipe that the shell prints to has closed, so it would be working unseen. SIGPIPE can't be
+// counted on to end it: standard error never raises that, and nor does anything after Ctrl-C.
+pub data OutputClosed {}
+
+// Fails if anything that was printed has been lost to a closed pipe.
+pub fn flush() {
+  if Stdout.flush() is :failed(:closed) { fail OutputClosed {} }
+}
+
+// Returns whether the text was written to standard error.
+fn write_error(text: Str) -> Bool {
+  outcome = Stderr.write(text)
+  if outcome is :failed(:closed) { fail OutputClosed {} }
+  outcome is :done
+}
+
 // Prints a line that may have a file's name or other outside text in it.
 pub fn say(line: Str) { Console.print(printf.replace_control_chars(line)) }
 
@@ -27,17 +43,17 @@ pub fn complain(message: Str) {
   claim if succeeds { has_reached_user(printf.replace_control_chars(message)) }
 
   line = printf.replace_control_chars(message)
-  is_written = Stderr.write("{line}\n") is :done
   if not is_script() and not Terminal.is_terminal(:error) and Terminal.is_terminal(:output) {
     Console.print(line)
-  } else if not is_written {
+    _ = write_error("{line}\n")
+  } else if not write_error("{line}\n") {
     fail Refusal { message: "can't write to standard error" }
   }
 }
 
 // Shows why something was refused. If that fails, there's nowhere left to say so.
 pub fn report(message: Str) {
-  complain(message) catch _ {}
+  complain(message) catch Refusal(_) {}
 }
 
 fn read_plain_line() -> Text? {
@@ -60,7 +76,7 @@ pub fn CommandReader.read(edit self, complete: fn(Str) -> ui.Completions) -> Tex
 
   typed = @editor.read(complete) catch NoTerminal {
     // This terminal can't draw the editor, as when TERM is dumb.
-    _ = Stderr.write(label)
+    _ = write_error(label)
     return read_plain_line()
   }
 

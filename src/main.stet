@@ -6,7 +6,7 @@ import io
 import sockets
 import ./catalog { Catalog }
 import ./commands { Refusal }
-import ./dialog { CommandReader }
+import ./dialog { CommandReader, OutputClosed }
 import ./images
 import ./layout_file
 import ./shell { Next, Shell }
@@ -73,6 +73,7 @@ fn take_command(edit shell: Shell, edit reader: CommandReader, edit has_input_en
   }
 
   is_repeat = replace(edit has_input_ended, false)
+  dialog.flush()
   line = reader.read(text => shell.complete(text)) else {
     // This only refuses once, since input that has ended for good can't answer a question.
     has_input_ended = true
@@ -115,15 +116,25 @@ fn take_commands(edit shell: Shell) -> u8 {
   }
 }
 
+// A program that SIGPIPE ends has this exit code too.
+const closed_pipe_code = 141
+
 fn main() -> u8 {
   options = cli.read<Options>("eeprom") catch e { return cli.report(e) }
   var shell = start(options) catch e {
-    dialog.report("eeprom: {e.message}")
+    if e is Refusal(refusal) {
+      dialog.report("eeprom: {refusal.message}") catch OutputClosed {}
+    }
+
     return 2
   }
 
-  if dialog.is_script() { return take_commands(edit shell) }
+  if dialog.is_script() {
+    return take_commands(edit shell) catch OutputClosed { 1 }
+  }
 
   // Without the line editor, Ctrl-C is a signal, which would end the shell with unsaved changes.
-  sockets.ignore_signals([:int], () => take_commands(edit shell))
+  sockets.ignore_signals([:int], () => take_commands(edit shell)) catch OutputClosed {
+    closed_pipe_code
+  }
 }
