@@ -49,6 +49,7 @@
 - Without the line editor, an answer has the same limit on its length as a command, and a line that's being read just as Ctrl-C comes is refused.
 - A script's answer is a blank line if it has only white space, of any kind, such as a no-break space. Between commands, a line is skipped if it has only spaces, tabs, carriage returns or form feeds.
 - `save FILE` makes that the image's file from then on. Saving asks first if the file exists under another name than the image's, or has changed since it was loaded or saved. A save follows a symbolic link, but another hard link to the file keeps the old bytes.
+- A file that `save` creates has mode 0666 less the umask, and one that's overwritten keeps its mode.
 - No file of more than 64 MiB is loaded, copied from or overwritten. `load`, `copy` and `save` also refuse a pipe or a device, but `--image` may be a pipe.
 - With unsaved changes, `load` and `quit` ask first. The end of a script is then an error, and Ctrl-D warns once and leaves if it's pressed again before any other line.
 - At a terminal, Ctrl-C doesn't end the shell, and doesn't stop a command that's running. Killing the shell, closing the terminal, or closing a pipe that it prints to ends it without saving. That goes for standard error's pipe too, and after Ctrl-C. The shell only notices when it next prints there, so that one command is still carried out, even if it's a `save`.

@@ -83,6 +83,9 @@ pub fn Image.hazard(self, destination: Destination) -> Hazard? {
   if contents != @saved { :changed_file } else { none }
 }
 
+// The umask is taken from this. A file that's overwritten keeps its own mode.
+const new_file_mode = 0o666
+
 // Fails if the destination has changed since it was inspected. Otherwise it's the image's file now.
 pub fn Image.save(edit self, destination: Destination) {
   claim @memory == old @memory
@@ -90,7 +93,7 @@ pub fn Image.save(edit self, destination: Destination) {
   claim if succeeds { @saved == @memory and @file_name == destination.file_name }
 
   // The whole image goes to the file that was inspected, and only then counts as saved.
-  claim before Snapshot.replace_if_unchanged(seen, path, bytes) {
+  claim before Snapshot.replace_if_unchanged(seen, path, bytes, _) {
     seen.bytes == destination.seen.bytes
       and path == system.any_path(destination.file_name)
       and bytes == old @memory
@@ -99,7 +102,7 @@ pub fn Image.save(edit self, destination: Destination) {
   claim if succeeds { Snapshot.replace_if_unchanged returned _ }
   claim never uses files except [Snapshot.replace_if_unchanged]
 
-  destination.seen.replace_if_unchanged(path_of(destination.file_name), @memory)
+  destination.seen.replace_if_unchanged(path_of(destination.file_name), @memory, new_file_mode)
   @file_name = destination.file_name
   @saved = @memory
 }
