@@ -318,6 +318,41 @@ test "a poke needs the bytes to be there, and the page size" with scenarios {
   })
 }
 
+const cycles_is_cut = "  cycles: changes, but is past the image's end"
+
+test "a write reports a field that the image cuts off, if it changes" with scenarios {
+  with_checksums(() => {
+    write_file("cut.bin", board[..32])
+    result = on_image("cut.bin", "poke 0x1e 57\npoke 0x1e 01\npoke 0x1d 01 02\nsave")
+    expect result.exit_code == 0 and result.stderr == ""
+    expect result.stdout.lines() == [
+      "wrote 1 byte at 0x001e",
+      "  no field changes",
+      "wrote 1 byte at 0x001e",
+      cycles_is_cut,
+      "wrote 2 bytes at 0x001d",
+      "  hours: 1200 (0x4b0) -> 16778416 (0x10004b0)",
+      cycles_is_cut,
+      "saved cut.bin (32 bytes)",
+    ]
+  })
+}
+
+test "a wrap warning lists a field that the image cuts off" with scenarios {
+  with_checksums(() => {
+    write_file("cut.bin", board[..32])
+    result = on_image("cut.bin", "poke 0x1f 01 02\nn")
+    expect result.exit_code == 0 and result.stdout == "nothing was written\n"
+    expect result.stderr.lines() == [
+      "warning: writing 2 bytes at 0x001f runs past the end of page 0x0010-0x001f.",
+      "The last 1 byte will wrap to 0x0010:",
+      "  gain: 1.5 (0x3e00) -> 1.501953125 (0x3e02)",
+      cycles_is_cut,
+      "Write anyway? [y/N]",
+    ]
+  })
+}
+
 // The example board after `write trim 1`.
 fn trimmed_board() -> List<u8> { concat([board[..13], [1], board[14..]]) }
 
