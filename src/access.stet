@@ -46,6 +46,15 @@ pub fn changes(memory: [u8], layout: Layout, write: Write) -> List<Change> {
     }
   }
 
+  // Nor is any that has a byte to itself which would change, even if it can't be read.
+  claim every field in layout.fields {
+    every at in field.address..min(field.end(), memory.size) {
+      if field.kind is not :flag(_) and after_write(memory, write)[at] != memory[at] {
+        any change in result { change.name == field.name }
+      }
+    }
+  }
+
   written = after_write(memory, write)
   (start, end) = (write.page_start(), write.page_end())
   layout.fields.filter_map(field => {

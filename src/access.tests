@@ -46,3 +46,39 @@ test "every field of a random layout file reads as a plain model does" (seed: u6
     expect read_field(memory, field).map(value => notation.show(value)) == expected.shown(memory)
   }
 }
+
+test "a write lists just the fields that it changes a bit of, wherever the image ends" (seed: u64) {
+  var rng = random.new(seed)
+  model = model_layouts.random_layout(edit rng)
+  layout = layout_file.parse(model.file(7, edit rng))
+  end = model.fields[model.fields.size - 1].address + 12
+  for _ in 0..200 {
+    memory = rng.bytes(rng.between(1, end))
+    address = if rng.chance(0.5) {
+      rng.below(memory.size)
+    } else {
+      max(memory.size - rng.between(1, 8), 0)
+    }
+
+    size = rng.between(1, if rng.chance(0.2) { 3 * model.page } else { 6 })
+    places =
+      List.filled_by(size, i => address / model.page * model.page + (address + i) % model.page)
+    if places.any(at => at >= memory.size) { continue }
+
+    // Most bytes are written as they were, and the rest with one bit flipped.
+    bytes = places.map(at => memory[at] ^ if rng.chance(0.3) { u8(1) << rng.below(8) } else { 0 })
+    var after = copy memory
+    for i, at in places { after[at] = bytes[i] }
+
+    changed = model.fields.filter(field => {
+      mask = if field.shape is :flag(bit) { u8(1) << bit } else { u8(0xff) }
+      List
+        .filled_by(field.size(), i => field.address + i)
+        .any(at => at < memory.size and ((memory[at] ^ after[at]) & mask) != 0)
+    })
+
+    write = Write { address, bytes, page_size: layout.page_size }
+    expect changes(memory, layout, write).map(change => change.name)
+      == changed.map(field => field.name)
+  }
+}

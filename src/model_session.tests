@@ -41,7 +41,14 @@ pub fn Session.new(seed: u64, makes_mistakes: Bool) -> Session {
   }
 
   for i, name in images {
-    size = if session.rng.chance(0.3) { session.rng.below(longest) } else { longest }
+    var size = longest
+    if session.rng.chance(0.3) {
+      // A write can only wrap in a page that the image has all of.
+      page = session.layouts.get(u8(i + 1))?.page else panic("it has a layout")
+      size = session.rng.below(longest)
+      if session.rng.chance(0.5) { size = (size + 1).round_up(page) - 1 }
+    }
+
     var image = concat([[u8(i + 1)], session.random_bytes(size)])
     if session.rng.chance(0.6) {
       image = model_layouts.sealed(image, session.checksums(image[0]))
@@ -143,7 +150,12 @@ fn span_text(first: Int, last: Int) -> Text {
 }
 
 fn Session.list_changes(edit self, stream: Stream, after: [u8]) {
-  changes = @fields().filter(field => field.is_in(after)).filter_map(field => {
+  changes = @fields().filter_map(field => {
+    if not field.is_in(after) {
+      is_changed = field.address < after.size and after[field.address..] != @memory[field.address..]
+      return if is_changed { "  {field.name}: changes, but is past the image's end" } else { none }
+    }
+
     (was, now) = (field.shown(@memory), field.shown(after))
     if was == now { none } else { "  {field.name}: {was} -> {now}" }
   })
@@ -206,11 +218,17 @@ fn Session.write(edit self, field: ModelField) {
   _ = @device_write(field.address, wanted[field.address..][..field.size()])
 }
 
-// Most pokes start near the end of a page, and a few are longer than one.
+// Most pokes start near the end of a page, or in a field that the image ends in. A few are longer
+// than a page.
 fn Session.poke(edit self) {
   page = @page()
   near_end = @rng.between(1, 3) * page - @rng.between(0, min(page, 4))
-  address = if @rng.chance(0.7) { near_end } else { @rng.below(@memory.size) }
+  var address = if @rng.chance(0.7) { near_end } else { @rng.below(@memory.size) }
+  cut = @fields().first_where(field => field.address < @memory.size and not field.is_in(@memory))
+  if cut is some(field) and @rng.chance(0.5) {
+    address = @rng.between(field.address, @memory.size - 1)
+  }
+
   bytes = @random_bytes(@rng.between(1, if @rng.chance(0.2) { 2 * page + 1 } else { 6 }))
   command = "poke {address} {spaced_hex(bytes)}"
   if not @layouts.has(@memory[0]) {
@@ -579,6 +597,8 @@ test "the sessions reach every kind of event" {
     ": ok",
     ": bad, holds",
     ": past the image's end",
+    "changes, but is past the image's end\neeprom>",
+    "changes, but is past the image's end\nWrite anyway?",
     "not every checksum is ok",
     "has no checksums",
     "so there are no checksums",
