@@ -19,6 +19,7 @@
 13. A copy changes no file.
 14. No command runs on part of a line that I typed.
 15. Once a command's output has been lost to a closed pipe, no later command runs.
+16. A write's report and its wrap warning name every field that it changes.
 
 ## Other rules
 - The layout version is the image's first byte alone.
@@ -26,7 +27,7 @@
 - A field may lie across pages. A read doesn't wrap, so such a field doesn't read back as it was written.
 - The layout follows the image's first byte at all times. A write that changes it, even by wrapping, switches the layout and says so. No field is moved or converted.
 - An image whose version has no layout still loads. Its only field is `version`, and `poke` is refused, since the page size is unknown.
-- An image that's too short for its layout still loads, and the fields that it cuts off can't be read or written. An empty file is refused. An image never changes size.
+- An image that's too short for its layout still loads, and the fields that it cuts off can't be read or written by name. A write that changes a byte of one lists it, with no values. An empty file is refused. An image never changes size.
 - A layout file with a mistake, or two files for one version, stop the shell from starting.
 - A name has ASCII letters, digits, `_`, `.` and `-`, and its case matters.
 - Flags may share a byte with other flags, but not with any other field. Writing one keeps the byte's other bits.

@@ -21,8 +21,11 @@ pub fn field_write(memory: [u8], field: Field, value: Value, page_size: PageSize
   Write { address: field.address, bytes, page_size }
 }
 
-// A field that the write changes. `before` and `after` differ.
-pub data Change { name: Text, before: Value, after: Value }
+// `before` and `after` differ. A field that the image cuts off has no value to give.
+pub type Effect = set(before: Value, after: Value) | past_the_end
+
+// A field that a write changes.
+pub data Change { name: Text, effect: Effect }
 
 pub fn after_write(memory: [u8], write: Write) -> List<u8> {
   require write.fits(memory.size)
@@ -42,7 +45,7 @@ pub fn changes(memory: [u8], layout: Layout, write: Write) -> List<Change> {
     if read_field(memory, field) is some(before)
         and read_field(after_write(memory, write), field) is some(after)
         and before != after {
-      result.has(Change { name: field.name, before, after })
+      result.has(Change { name: field.name, effect: :set(before, after) })
     }
   }
 
@@ -58,10 +61,14 @@ pub fn changes(memory: [u8], layout: Layout, write: Write) -> List<Change> {
   written = after_write(memory, write)
   (start, end) = (write.page_start(), write.page_end())
   layout.fields.filter_map(field => {
-    if field.end() <= start or field.address >= end { return none }
-    before = try read_field(memory, field)
+    if field.end() <= start or field.address >= min(end, memory.size) { return none }
+    before = read_field(memory, field) else {
+      if memory[field.address..] == written[field.address..] { return none }
+      return Change { name: field.name, effect: :past_the_end }
+    }
+
     after = try read_field(written, field)
-    if before == after { none } else { Change { name: field.name, before, after } }
+    if before == after { none } else { Change { name: field.name, effect: :set(before, after) } }
   })
 }
 

@@ -25,9 +25,9 @@ test "a write that wraps changes the fields at the start of its page" {
   memory: List<u8> = [1, 0, 0, 0, 0, 0, 0, 0]
   write = field_write(memory, layout.fields[3], :bytes([7, 8, 9, 2]), layout.page_size)
   expect changes(memory, layout, write) == [
-    Change { name: "version", before: :integer(1), after: :integer(9) },
-    Change { name: "b", before: :flag(false), after: :flag(true) },
-    Change { name: "across", before: :bytes([0, 0, 0, 0]), after: :bytes([7, 8, 0, 0]) },
+    Change { name: "version", effect: :set(:integer(1), :integer(9)) },
+    Change { name: "b", effect: :set(:flag(false), :flag(true)) },
+    Change { name: "across", effect: :set(:bytes([0, 0, 0, 0]), :bytes([7, 8, 0, 0])) },
   ]
 }
 

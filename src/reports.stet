@@ -56,7 +56,10 @@ fn show_span(start: Int, end: Int) -> Text {
 }
 
 fn show_change(change: Change) -> Text {
-  "{change.name}: {notation.show(change.before)} -> {notation.show(change.after)}"
+  match change.effect {
+    :set(before, after) => "{change.name}: {notation.show(before)} -> {notation.show(after)}"
+    :past_the_end => "{change.name}: changes, but is past the image's end"
+  }
 }
 
 fn change_lines(changes: [Change]) -> Text {

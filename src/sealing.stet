@@ -79,7 +79,7 @@ pub fn seal(edit image: Image, layout: Layout) -> List<Change> {
     after = checksums.right_value(image.memory, field) else panic("the image has the range")
     if before != after {
       store(edit image, field, after, layout.page_size)
-      changes.push((field.address, Change { name: field.name, before, after }))
+      changes.push((field.address, Change { name: field.name, effect: :set(before, after) }))
     }
   }
 
