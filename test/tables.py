@@ -1,0 +1,35 @@
+#!/usr/bin/env python3
+"""Times scripts that go through a whole calibration table, with the built program, $PROGRAM."""
+import os
+import resource
+import subprocess
+from pathlib import Path
+
+
+def run(count, page, script):
+    """Returns what was printed, and the seconds of processor time that it took."""
+    fields = "".join(f"{2 + 2 * i} f{i} f16le\n" for i in range(count))
+    Path("layout").write_text(f"version 1\npage {page}\n{fields}")
+    Path("image").write_bytes(b"\x01" + bytes(2 * count + 1))
+    Path("script").write_text("".join(f"{line}\n" for line in script) + "save\n")
+    before = resource.getrusage(resource.RUSAGE_CHILDREN)
+    with open("script") as commands, open("output", "w") as output:
+        subprocess.run(
+            [os.environ["PROGRAM"], "layout", "-i", "image"],
+            stdin=commands, stdout=output, check=True, timeout=120,
+        )
+    after = resource.getrusage(resource.RUSAGE_CHILDREN)
+    seconds = after.ru_utime + after.ru_stime - before.ru_utime - before.ru_stime
+    return Path("output").read_text().splitlines()[1:-1], seconds
+
+
+def fill(count, page):
+    printed, seconds = run(count, page, [f"write f{i} 1.5" for i in range(count)])
+    assert Path("image").read_bytes() == b"\x01\x00" + b"\x00\x3e" * count
+    assert printed[0::2] == [f"wrote 2 bytes at 0x{2 + 2 * i:04x}" for i in range(count)]
+    assert printed[1::2] == [f"  f{i}: 0 (0x0000) -> 1.5 (0x3e00)" for i in range(count)]
+    return seconds
+
+
+seconds = fill(65_000, 256)
+assert seconds < 10, f"65,000 writes took {seconds:.1f} s"
