@@ -33,3 +33,22 @@ def fill(count, page):
 
 seconds = fill(65_000, 256)
 assert seconds < 10, f"65,000 writes took {seconds:.1f} s"
+
+
+def read(count, page):
+    printed, seconds = run(count, page, [f"read f{i}" for i in range(count)])
+    assert printed == [f"f{i} = 0 (0x0000)" for i in range(count)]
+    return seconds
+
+
+def poke(count, page):
+    printed, seconds = run(count, page, [f"poke {2 + 2 * i} 003e" for i in range(count)])
+    assert printed[1::2] == [f"  f{i}: 0 (0x0000) -> 1.5 (0x3e00)" for i in range(count)]
+    return seconds
+
+
+# A command on one field takes no longer for the size of the layout, the image or the page. So 16
+# times the table takes about 16 times as long, and not 256 times.
+for job, page in [(read, 256), (poke, 256), (fill, 256), (fill, 1024 * 1024)]:
+    small, large = job(262_000 // 16, page), job(262_000, page)
+    assert large < 48 * small, f"{job.__name__} took {small:.1f} s, and then {large:.1f} s"
