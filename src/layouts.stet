@@ -32,15 +32,20 @@ pub const version_field = Field {
   kind: :integer(Integer { width: :bits8, is_signed: false, order: :little }),
 }
 
+// `positions` says where in `fields` each name is.
 pub type Layout {
   pub readonly version: u8,
   pub readonly page_size: PageSize,
   pub readonly fields: List<Field>,
+  positions: Map<Text, Size>,
 }
   claim @fields.size >= 1 and @fields[0] == version_field
   // Each field ends before any later one starts.
   claim every j in 0..@fields.size {
     every i in 0..j { @fields[i].end_bit() <= @fields[j].start_bit() }
+  }
+  claim every name: Text {
+    @positions.get(name) == @fields.find_where(field => field.name == name)
   }
 
 // No bit belongs to two fields.
@@ -56,7 +61,12 @@ pub data Overlap { other: Text }
 pub fn Layout.new(version: u8, page_size: PageSize) -> Layout {
   claim result.version == version and result.page_size == page_size and result.fields.size == 1
 
-  Layout { version, page_size, fields: [version_field] }
+  Layout {
+    version,
+    page_size,
+    fields: [version_field],
+    positions: Map.of_pairs([(version_field.name, 0)]),
+  }
 }
 
 // Fields have to be added in the order of their `start_bit`.
@@ -67,5 +77,12 @@ pub fn Layout.add(edit self, take field: Field) {
 
   last = @fields[@fields.size - 1]
   if field.start_bit() < last.end_bit() { fail Overlap { other: last.name } }
+  _ = @positions.get_or_insert(field.name, @fields.size)
   @fields.push(field)
+}
+
+pub fn Layout.field_named(self, name: Str) -> Field? {
+  claim result == @fields.first_where(field => field.name == name)
+
+  @fields[try @positions.get(name)]
 }

@@ -57,7 +57,7 @@ fn past_the_end(subject: Str, image: Image) -> Refusal {
 // Finds a field that the image has all of.
 fn Shell.field(self, name: Str) -> Field {
   image = @loaded()
-  field = @layout().fields.first_where(each => each.name == name)
+  field = @layout().field_named(name)
     else fail Refusal { message: "there's no field '{name}' under version {image.version()}" }
 
   if field.end() > image.memory.size { fail past_the_end(name, image) }
@@ -203,7 +203,7 @@ fn Shell.counterpart(self, field: Field, source: Image) -> Field {
 
   (name, file_name) = (field.name, source.file_name)
   version = source.version()
-  found = @catalog.layout(version).fields.first_where(each => each.name == name) else fail Refusal {
+  found = @catalog.layout(version).field_named(name) else fail Refusal {
     message: "there's no field '{name}' in {file_name}, under version {version}",
   }
 
