@@ -27,7 +27,8 @@ pub type Effect = set(before: Value, after: Value) | past_the_end
 // A field that a write changes.
 pub data Change { name: Text, effect: Effect }
 
-pub fn after_write(memory: [u8], write: Write) -> List<u8> {
+// The whole image after a write, for the claims below. The shell doesn't copy that much.
+fn after_write(memory: [u8], write: Write) -> List<u8> {
   require write.fits(memory.size)
   claim pages.is_carried_out(write, memory, result)
 
@@ -58,18 +59,20 @@ pub fn changes(memory: [u8], layout: Layout, write: Write) -> List<Change> {
     }
   }
 
-  written = after_write(memory, write)
-  (start, end) = (write.page_start(), write.page_end())
-  layout.fields.filter_map(field => {
-    if field.end() <= start or field.address >= min(end, memory.size) { return none }
-    before = read_field(memory, field) else {
-      if memory[field.address..] == written[field.address..] { return none }
-      return Change { name: field.name, effect: :past_the_end }
-    }
+  (start, end) = write.reach()
+  layout.fields_within(start, end).filter_map(field => change_to(field, memory, write))
+}
 
-    after = try read_field(written, field)
-    if before == after { none } else { Change { name: field.name, effect: :set(before, after) } }
-  })
+fn change_to(field: Field, memory: [u8], write: Write) -> Change? {
+  end = min(field.end(), memory.size)
+  was = try memory.slice(field.address, end)
+  now = write.preview(memory, field.address, end)
+  if was == now { return none }
+  if field.end() > memory.size { return Change { name: field.name, effect: :past_the_end } }
+
+  // A flag's byte can change while the flag doesn't.
+  (before, after) = (field.kind.decode(was), field.kind.decode(now))
+  if before == after { none } else { Change { name: field.name, effect: :set(before, after) } }
 }
 
 // A write to a field that stays in its page reads back, and leaves the layout's other fields alone.

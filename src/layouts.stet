@@ -86,3 +86,15 @@ pub fn Layout.field_named(self, name: Str) -> Field? {
 
   @fields[try @positions.get(name)]
 }
+
+// The fields that have a byte at an address from `start` up to `end`.
+pub fn Layout.fields_within(self, start: Int, end: Int) -> [Field] {
+  claim every field in @fields {
+    if field.end() > start and field.address < end { result.has(field) }
+  }
+
+  claim every field in result { field.end() > start and field.address < end }
+
+  rest = @fields[@fields.partition_point(field => field.end() <= start)..]
+  rest[..rest.partition_point(field => field.address < end)]
+}

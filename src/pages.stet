@@ -58,6 +58,41 @@ pub fn Write.fits(self, memory_size: Size) -> Bool {
   end <= memory_size
 }
 
+// The start and the end of a span that every byte lands in.
+pub fn Write.reach(self) -> (Int, Int) {
+  claim every i in 0..@bytes.size { result.0 <= target(self, i) < result.1 }
+
+  if @wraps() { (@page_start(), @page_end()) } else { (@address, @address + @bytes.size) }
+}
+
+// Says which of the bytes is the last to land at this address, if any does.
+pub fn Write.index_at(self, at: Size) -> Size? {
+  claim match result {
+    some(i) => @bytes.size - @page_size <= i < @bytes.size and target(self, i) == at
+    none => every i in 0..@bytes.size { target(self, i) != at }
+  }
+
+  if at < @page_start() or at >= @page_end() { return none }
+  last = @bytes.size - 1
+  Size.of(last - (@address + last - at).floor_mod(@page_size))
+}
+
+// Returns what the memory would hold from `start` up to `end` after the write.
+pub fn Write.preview(self, memory: [u8], start: Size, end: Size) -> List<u8> {
+  require start <= end <= memory.size
+  claim every now: List<u8> {
+    if is_carried_out(self, memory, now) { result == now[start..end] }
+  }
+
+  var part = copy memory[start..end]
+  (low, high) = @reach()
+  for at in max(start, low)..min(end, high) {
+    if @index_at(at) is some(i) { part[at - start] = @bytes[i] }
+  }
+
+  part
+}
+
 pub fn Write.apply(self, edit memory: [u8]) {
   require @fits(memory.size)
 

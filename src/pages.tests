@@ -35,6 +35,10 @@ test "every small write matches a model of the address counter" {
         var memory = List.filled(20, u8(0))
         write.apply(edit memory)
         expect memory == expected
+        for (start, end) in [(0, 20), (3, 7), (address, address + 1)] {
+          expect write.preview(List.filled(20, u8(0)), start, end) == expected[start..end]
+        }
+
         expect write.wraps() == has_rolled_over
         for memory_size in 0..=20 {
           expect write.fits(memory_size) == expected[memory_size..].all(byte => byte == 0)
