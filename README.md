@@ -143,7 +143,7 @@ These gaps apply to every rule below:
 
 The rules:
 - **Where bytes land.** A `write`, a `copy` or a `poke` at address a puts byte i at the page's start plus (a + i) modulo the page size, and changes no other byte. Where a long write lands on a byte twice, the later one stays. The page size is that of the image's version as the command begins. Only these commands, `load` and `seal` change a byte.
-- **The warning.** A write that crosses a page boundary is only made after its whole warning has been printed, and you've said yes. Any other valid write is made without a question. Printed means sent to standard error, or to standard output if only that leads to your terminal (src/dialog.stet). The warning is built from a list of every field that would change, including any that the image cuts off. That it lists nothing else is only tested.
+- **The warning.** A write that crosses a page boundary is only made after its whole warning has been printed, and you've said yes. Any other valid write is made without a question. Printed means sent to standard error, or to standard output if only that leads to your terminal (src/dialog.stet). The warning, and the report of a write that's made, are built from a list of every field that changes, including one that the image cuts off (src/access.stet). That it lists nothing else is only tested.
 - **No overlap.** No bit belongs to two fields of one layout (src/layouts.stet). How many bytes each type takes is only tested, and so is that names are unique.
 - **Reading back.** After a `write` that didn't wrap, `read` of that name prints the value written, even if it's the version. The other fields of that layout hold what they did. Rounding a decimal to half precision is only tested, and so is refusing one that's too large.
 - **Copying.** After a `copy` that didn't wrap, the field reads as it does in FILE, apart from a text's trailing zeros. The other fields of that layout hold what they did. A copy changes no file, and the image keeps its own file. It's refused if FILE can't be loaded, either image lacks the field or cuts it off, the sorts differ, either is a checksum, or the value doesn't fit. Otherwise it's only refused if its warning can't be printed, or its question gets no answer.

@@ -64,6 +64,12 @@ pub fn changes(memory: [u8], layout: Layout, write: Write) -> List<Change> {
 }
 
 fn change_to(field: Field, memory: [u8], write: Write) -> Change? {
+  claim if field.kind is not :flag(_) and field.address <= memory.size {
+    kept = min(field.end(), memory.size)
+    memory[field.address..kept] == write.preview(memory, field.address, kept)
+      or (result is some(change) and change.name == field.name)
+  }
+
   end = min(field.end(), memory.size)
   was = try memory.slice(field.address, end)
   now = write.preview(memory, field.address, end)
@@ -72,6 +78,7 @@ fn change_to(field: Field, memory: [u8], write: Write) -> Change? {
 
   // A flag's byte can change while the flag doesn't.
   (before, after) = (field.kind.decode(was), field.kind.decode(now))
+  proof if field.kind is not :flag(_) { values.bytes_decide_value(field.kind, was, now) }
   if before == after { none } else { Change { name: field.name, effect: :set(before, after) } }
 }
 

@@ -141,6 +141,12 @@ fn Shell.submit(edit self, write: Write) -> Bool {
       )
   }
 
+  // Once it's made, the same list is reported.
+  claim if succeeds and result and old @image is some(image) {
+    listed = access.changes(image.memory, (old @catalog).layout(image.memory[0]), write)
+    Console.print(reports.write_done(write, listed)) called
+  }
+
   changes = access.changes(@loaded().memory, @layout(), write)
   if write.wraps() and not dialog.confirm(reports.wrap_warning(write, changes), "Write anyway?") {
     Console.print("nothing was written")

@@ -197,6 +197,13 @@ pub fn Kind.decode(self, bytes: [u8]) -> Value {
   }
 }
 
+// Apart from a flag, which shares its byte, a value changes whenever one of its bytes does.
+pub proof fn bytes_decide_value(kind: Kind, a: [u8], b: [u8]) {
+  require kind is not :flag(_), a.size == kind.size(), b.size == kind.size()
+
+  claim if kind.decode(a) == kind.decode(b) { a == b }
+}
+
 fn has_bit(byte: u8, bit: Bit) -> Bool { ((byte >> bit) & 1) == 1 }
 
 // Returns the bytes that replace `current`, which a flag shares with the rest of its byte.
