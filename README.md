@@ -157,6 +157,7 @@ The rules:
 - **Files.** `load` gives the bytes of the named file. Only `save` changes a file, and all it does is hand the whole image to the library's safe replace. That takes a yes, unless the file was missing, or was the image's own and unchanged. `load`, `copy` and `save` read no more than 64 MiB of a file, and look first that it isn't a pipe or a device. What a crash or a second shell does to a save is only tested.
 - **Unsaved changes.** `load` and `quit` only drop them after a yes. The end of the input, such as Ctrl-D, is an error while there are any, unless it comes twice in a row (src/main.stet). That the shell stays open after that error is only tested, and so is Ctrl-C.
 - **Scripts.** A script only gets past a question if its next line is y, yes, n or no (src/dialog.stet). Otherwise that command changes no file, and no more lines are read (src/main.stet). That those four answers are always accepted is only tested. So are the program's exit codes, and that any other error, such as a failed `check`, stops a script.
+- **Closed pipes.** No command runs once standard output is known to have lost anything to a closed pipe, and the shell asks about that before each one (src/main.stet). That it then ends is only tested, and so is a closed pipe on standard error.
 - **Refusals.** A command that's refused leaves the image in the shell as it was.
 
 ## What's checked at run time, or only tested
@@ -166,3 +167,4 @@ The rules:
 - Saving is tested against kills, power cuts, failing disks and a second shell.
 - Generated sessions are compared with a model of the specification, in every line that's printed and every file that's saved (src/model_session.tests). Each has three random layouts, with fields and checksums of every type and pages of 1 to 256 bytes. It switches among them by loads and writes, and copies fields between them. At a terminal, sessions include refused commands. Scripts are also run with a blank line, or another that's no answer, after a random question.
 - Completion and `dump` are tested on examples. Scripts try the built program at a real terminal, with standard error redirected or full, on a 512 KB image with 262,000 fields, and on one of 64 MiB.
+- Scripts also type lines on both sides of the terminal's limit, close each output's pipe with and without Ctrl-C, look at the modes of saved files, and time a `write`, a `poke` and a `read` of each of 262,000 fields.

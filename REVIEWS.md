@@ -1,5 +1,5 @@
 # Reviews
-The owner has settled every question below. Three were faults: the mode of a new file, Ctrl-C under `tee`, and `no field changes` for a field that's cut off. The rest stay as the shell behaves.
+Both bugs below are fixed, and the owner has settled every question. Three were faults, which are fixed too: the mode of a new file, Ctrl-C under `tee`, and `no field changes` for a field that's cut off. The rest stay as the shell behaves.
 
 ## 2027-01-07, at 0f1ca93
 One minor bug, of speed. I saw no panic, no lost data, and no answer that the spec rules out.
