@@ -46,12 +46,13 @@ You can pipe in a script, which stops at its first error. The line after a quest
 
     printf 'write cycles 88\ny\nsave wrapped.bin\n' | out/eeprom examples/*.layout -i examples/board.bin
 
-The exit code is 1 after such an error, and 2 if the arguments, a layout or the `--image` can't be used. If a pipe that the shell prints to closes, as when Ctrl-C ends `tee`, the shell ends without saving, and its exit code isn't 0. To log a session, use `2>&1 | tee -i log`, which outlives Ctrl-C.
+The exit code is 1 after such an error, and 2 if the arguments, a layout or the `--image` can't be used. If standard output or standard error is a pipe that closes, as when Ctrl-C ends `tee`, the shell ends without saving, and its exit code isn't 0. To log a session, use `2>&1 | tee -i log`, which outlives Ctrl-C.
 
 ## Limits
 - A layout version is one byte, from 0 to 255. If your images have a wider one, only its first byte chooses the layout.
 - An image has at most 64 MiB. A larger file isn't loaded, copied from or overwritten.
-- Where the line editor can't be drawn, as with `TERM=dumb` or under `2>&1 | cat`, a typed line has at most 4,094 bytes. A longer one is refused, since the terminal may have cut it down. Scripts and the line editor take longer lines, though the editor also refuses one that was typed before its prompt came up and may have been cut. If you erase part of a line after the terminal has cut it, the shell can't tell.
+- `load`, `copy` and `save` refuse a pipe or a device, but `--image` may be a pipe.
+- Where the line editor can't be drawn, as with `TERM=dumb` or under `2>&1 | cat`, a typed command or answer has at most 4,094 bytes. A longer one is refused, since the terminal may have cut it down. Scripts and the line editor take longer lines, though the editor also refuses one that was typed before its prompt came up and may have been cut. If you erase part of a line after the terminal has cut it, the shell can't tell.
 - If damage turned an image's version into another known one, whose checksums are all ok or which has none, the shell can't tell. A seal doesn't ask after a move from one known version to another, since that's how a board is upgraded.
 - A copy only notices damage in FILE if a checksum that covers the field isn't ok.
 
@@ -107,9 +108,14 @@ eeprom> save patched.bin
 saved patched.bin (32 bytes)
 ```
 
-A load warns of each checksum that isn't ok. Sealing such an image would hide its damage, so `seal` then asks first, until you've said yes once. It also asks if the image came with a version that has no layout, and mending that byte alone wouldn't have made its checksums ok. `save` warns and asks whenever a checksum isn't ok. To make a bad image on purpose, `write` a checksum like an unsigned number.
+A checksum is ok if it holds the right value, and the image has all of its bytes and its range. A load warns of each one that isn't ok, and `save` warns and asks if there's any under the image's current version. To make a bad image on purpose, `write` a checksum like an unsigned number.
 
-A seal does a checksum that's covered before one that covers it, with one device write for each page, so it never wraps. It's refused if the image cuts off a checksum or its range. Both `check` and `seal` are refused if the version has no checksums, or no layout.
+Sealing a damaged image would hide the damage. So a seal that has anything to change asks first in three cases, until you've said yes:
+- A checksum wasn't ok when the image was loaded.
+- The image came with a version that has no layout, as an erased chip does, and putting in its current version alone wouldn't have made its checksums ok.
+- A value was copied in, and a checksum that covered it in the other image wasn't ok.
+
+A seal does a checksum that's covered before one that covers it, with one device write for each page, so it never wraps. It's refused, with no question, if the image cuts off a checksum or its range. Both `check` and `seal` are refused if the version has no checksums, or no layout.
 
 ## Copying from another image
 `copy FIELD FILE` takes the value that the field of that name has in FILE, under FILE's own layout version. FILE is read as it stands on disk, and never changed.
