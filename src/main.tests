@@ -10,35 +10,61 @@ import ./model_session { Session }
 
 const v1_layout: [u8] = embed "../examples/v1.layout"
 const v2_layout: [u8] = embed "../examples/v2.layout"
-const board: [u8] = embed "../examples/board.bin"
+const v3_layout: [u8] = embed "../examples/checksums/v3.layout"
 
-fn with_tool(scene: fn()) {
+// The example images have versions 1, 2 and 3. Only version 3 has checksums.
+const old_board: [u8] = embed "../examples/old.bin"
+const board: [u8] = embed "../examples/board.bin"
+const good: [u8] = embed "../examples/checksums/good.bin"
+
+fn patched(image: [u8], address: Size, bytes: [u8]) -> List<u8> {
+  concat([image[..address], bytes, image[address + bytes.size..]])
+}
+
+// The example board after `write trim 1`.
+const trimmed_board = patched(board, 0x0d, [1])
+
+// The good image with a bit flipped in `gain`, which both `cal` and `body` cover.
+const hurt = patched(good, 0x13, [0x3f])
+
+// Runs the scene on a machine that has the program, and the example layouts and images.
+fn with_examples(scene: fn()) {
   files: List<(Str, [u8])> = [
     ("v1", v1_layout),
     ("v2", v2_layout),
-    ("board", board),
-    ("short", board[..19]),
-    ("blank", [0xff, 0xff]),
-    ("empty", []),
+    ("v3", v3_layout),
+    ("old.bin", old_board),
+    ("board.bin", board),
+    ("half_board.bin", board[..32]),   // This ends in the middle of `cycles`.
+    ("short_board.bin", board[..19]),  // This ends in the middle of `offset`.
+    ("good.bin", good),
+    ("hurt.bin", hurt),
+    ("short_good.bin", good[..24]),  // This has `body`, but not all of its range.
+    ("blank.bin", [0xff, 0xff]),
+    ("empty.bin", []),
   ]
   scenarios.run(main, autostart: false, files: files, scene)
 }
 
-const loaded = "loaded board (64 bytes): layout version 2, with 16-byte pages\n"
+const board_loaded = "loaded board.bin (64 bytes): layout version 2, with 16-byte pages\n"
 
-// Runs a script on the example board. The result leaves out the line that says it's loaded.
-fn on_board(script: Str) -> CommandResult {
-  result = run_command("v1 v2 -i board", input: script)
-  expect result.stdout.starts_with(loaded)
-  CommandResult { ..result, stdout: result.stdout.trim_prefix(loaded) }
+// Runs a script on the image. The result leaves out the line that says it's loaded.
+fn on_image(name: Str, script: Str) -> CommandResult {
+  result = run_command("v1 v2 v3 -i {name}", input: script)
+  expect result.stdout.starts_with(
+    if name == "board.bin" { board_loaded } else { "loaded {name} " }
+  )
+  CommandResult { ..result, stdout: result.stdout.cut('\n').1 else "" }
 }
+
+fn on_board(script: Str) -> CommandResult { on_image("board.bin", script) }
 
 fn refused(message: Str) -> CommandResult {
   CommandResult { exit_code: 1, stderr: "error: {message}\n" }
 }
 
 test "fields are read by the image's own layout version" with scenarios {
-  with_tool(() => {
+  with_examples(() => {
     expect on_board("read gain\n\n# a comment\nread serial\nquit\nread gain")
       == CommandResult { stdout: "gain = 1.5 (0x3e00)\nserial = \"SN-004217\"\n" }
     expect on_board("fields").stdout.lines() == [
@@ -54,40 +80,41 @@ test "fields are read by the image's own layout version" with scenarios {
       "0x001e  cycles   u32le (wraps)  87 (0x57)",
     ]
 
-    write_file("old", "\u{1}OLD\0\0\0\0\0\0\0<")
-    expect on_board("load old\nread gain").stdout
-      == "loaded old (12 bytes): layout version 1, with 16-byte pages\ngain = 1 (0x3c00)\n"
+    write_file("tiny.bin", "\u{1}OLD\0\0\0\0\0\0\0<")
+    expect on_board("load tiny.bin\nread gain").stdout
+      == "loaded tiny.bin (12 bytes): layout version 1, with 16-byte pages\ngain = 1 (0x3c00)\n"
   })
 }
 
 test "what there is of a short or a blank image can be read" with scenarios {
-  with_tool(() => {
-    expect on_board("load short\nread gain\nread offset") == CommandResult {
+  with_examples(() => {
+    expect on_board("load short_board.bin\nread gain\nread offset") == CommandResult {
       ..refused("offset runs past the end of the image, which has 19 bytes"),
-      stdout: "loaded short (19 bytes): layout version 2, with 16-byte pages; "
+      stdout: "loaded short_board.bin (19 bytes): layout version 2, with 16-byte pages; "
         + "the image is too short for 4 fields\ngain = 1.5 (0x3e00)\n",
     }
 
-    expect on_board("load short\nfields").stdout.contains("u32le          (past the image's end)")
-    expect on_board("load blank\nfields").stdout.lines() == [
-      "loaded blank (2 bytes): no layout was given for version 255, so the only field is version",
+    expect on_board("load short_board.bin\nfields").stdout
+      .contains("u32le          (past the image's end)")
+    expect on_board("load blank.bin\nfields").stdout.lines() == [
+      "loaded blank.bin (2 bytes): no layout was given for version 255, so the only field is version",
       "0x0000  version  u8  255 (0xff)",
     ]
   })
 }
 
 test "help lists the commands, with no image loaded" with scenarios {
-  with_tool(() => {
+  with_examples(() => {
     lines = run_command("v1", input: "help").stdout.lines().map(line => "{line.cut(' ').0}")
     expect lines.join(" ") == "load fields read write copy dump poke check seal save help quit"
   })
 }
 
 test "a script stops at its first error" with scenarios {
-  with_tool(() => {
+  with_examples(() => {
     expect on_board("read gian\nread gain") == refused("there's no field 'gian' under version 2")
     expect on_board("load x\nread gain") == refused("can't load x: no such file or folder")
-    expect on_board("load empty") == refused("can't load empty: it's empty")
+    expect on_board("load empty.bin") == refused("can't load empty.bin: it's empty")
     expect on_board("\u{1b}[2J") == refused("there's no command '\u{fffd}[2J'; try help")
     expect run_command("v1", input: "fields") == refused("no image is loaded; use load FILE")
     expect run_command("v1", input: [0xff]) == refused("the line isn't UTF-8")
@@ -95,11 +122,11 @@ test "a script stops at its first error" with scenarios {
 }
 
 test "the shell doesn't start with a bad layout or image" with scenarios {
-  with_tool(() => {
+  with_examples(() => {
     write_file("bad", "version 3\npage 8\n1 a u16le\n2 b u8")
     for (arguments, message) in [
       ("v1 bad", "bad:4: b overlaps a"),
-      ("empty", "empty: there's no 'version NUMBER' line"),
+      ("empty.bin", "empty.bin: there's no 'version NUMBER' line"),
       ("v1 v2 v1", "v1: an earlier file has version 1 too"),
       ("x", "x: no such file or folder"),
       ("v1 -i x", "can't load x: no such file or folder"),
@@ -112,13 +139,14 @@ test "the shell doesn't start with a bad layout or image" with scenarios {
 }
 
 test "the last --image counts" with scenarios {
-  with_tool(() => {
-    expect run_command("v2 -i short --image board") == CommandResult { stdout: loaded }
+  with_examples(() => {
+    expect run_command("v2 -i short_board.bin --image board.bin")
+      == CommandResult { stdout: board_loaded }
   })
 }
 
 test "a write that stays in its page reads back, and asks nothing" with scenarios {
-  with_tool(() => {
+  with_examples(() => {
     result = on_board("write gain 0.1\nread gain\nwrite debug on\nread heater\nwrite trim -3\nsave")
     expect result.stderr == ""
     expect result.stdout.lines() == [
@@ -131,13 +159,13 @@ test "a write that stays in its page reads back, and asks nothing" with scenario
       "heater = on",
       "wrote 1 byte at 0x000d",
       "  no field changes",
-      "saved board (64 bytes)",
+      "saved board.bin (64 bytes)",
     ]
   })
 }
 
 test "a value that doesn't fit is refused" with scenarios {
-  with_tool(() => {
+  with_examples(() => {
     expect on_board("write trim 128") == refused("trim takes a whole number from -128 to 127")
     expect on_board("write debug yes") == refused("debug takes on or off")
     expect on_board("write mac 00")
@@ -157,14 +185,14 @@ const cycles_warning = """
   """
 
 test "a write that wraps is only made after a warning and a yes" with scenarios {
-  with_tool(() => {
+  with_examples(() => {
     write = "write cycles 0x40000005\n"
     accepted = on_board("{write}Yes\nsave\nread gain\nread cycles")
     expect accepted.stderr == cycles_warning
     expect accepted.stdout.starts_with("wrote 4 bytes at 0x001e, wrapping\n")
     expect accepted.stdout.ends_with("gain = 2 (0x4000)\ncycles = 5\n")
 
-    write_file("board", board)
+    write_file("board.bin", board)
     for answer in ["n", "no"] {
       expect on_board("{write}{answer}\nread gain") == CommandResult {
         stdout: "nothing was written\ngain = 1.5 (0x3e00)\n",
@@ -184,7 +212,7 @@ test "a write that wraps is only made after a warning and a yes" with scenarios 
 }
 
 test "the layout follows the version when that's written" with scenarios {
-  with_tool(() => {
+  with_examples(() => {
     result = on_board("write version 9\nread version\nwrite version 1\nread serial")
     expect result.stdout.lines() == [
       "wrote 1 byte at 0x0000",
@@ -208,7 +236,7 @@ fn write_paged_layout(version: u8, page: Int) {
 test "a write and a poke wrap at the layout's page size, however large" with scenarios {
   page = each(3, 8, 16, 24, 32, 64, 128, 256, 512, 4096)
   command = each("write across", "poke {2 * page - 1}")
-  with_tool(() => {
+  with_examples(() => {
     var memory = List.filled(3 * page, u8(0))
     write_paged_layout(0, page)
     write_file("image", memory)
@@ -227,7 +255,7 @@ test "a write and a poke wrap at the layout's page size, however large" with sce
 // Versions 1 and 2 have the same fields, but `word` only lies across the smaller pages of
 // version 1. The images `small` and `large` have those versions, and are otherwise zeros.
 fn with_two_chips(scene: fn()) {
-  with_tool(() => {
+  with_examples(() => {
     for (name, version, page) in [("small", 1, 32), ("large", 2, 64)] {
       write_file("v{version}", "version {version}\npage {page}\n95 word bytes 2")
       write_file(name, concat([[u8(version)], List.filled(127, u8(0))]))
@@ -281,7 +309,7 @@ test "a write that changes the version wraps at the page size that it began with
 }
 
 test "dump shows the image, or a part of it" with scenarios {
-  with_tool(() => {
+  with_examples(() => {
     expect on_board("dump").stdout.lines().size == 4
     expect on_board("dump 1 18").stdout.lines() == [
       "0x0001  53 4e 2d 30 30 34 32 31 37 00 00 01 fd ff ff 00  |SN-004217.......|",
@@ -293,7 +321,7 @@ test "dump shows the image, or a part of it" with scenarios {
 }
 
 test "two pokes set a field that lies across pages" with scenarios {
-  with_tool(() => {
+  with_examples(() => {
     result = on_board("poke 0x1e 0500\npoke 0x20 00 40\nsave\nread cycles\nread gain")
     expect result.stderr == ""
     expect result.stdout.ends_with("cycles = 1073741829 (0x40000005)\ngain = 1.5 (0x3e00)\n")
@@ -301,7 +329,7 @@ test "two pokes set a field that lies across pages" with scenarios {
 }
 
 test "a poke of more than a page overwrites itself" with scenarios {
-  with_tool(() => {
+  with_examples(() => {
     result = on_board("poke 0x3f 000102030405060708090a0b0c0d0e0f1011\ny\ndump 0x30 16")
     expect result.stderr.contains("17 bytes will wrap to 0x0030-0x003f, overwriting some of this")
     expect result.stdout.contains("0x0030  11 02 03 04 05 06 07 08 09 0a 0b 0c 0d 0e 0f 10 ")
@@ -309,11 +337,12 @@ test "a poke of more than a page overwrites itself" with scenarios {
 }
 
 test "a poke needs the bytes to be there, and the page size" with scenarios {
-  with_tool(() => {
+  with_examples(() => {
     expect on_board("poke 64 00")
       == refused("the write runs past the end of the image, which has 64 bytes")
-    expect on_board("load short\npoke 18 0000").stderr.contains("runs past the end of the image")
-    expect on_board("load blank\npoke 0 00").stderr
+    expect on_board("load short_board.bin\npoke 18 0000").stderr
+      .contains("runs past the end of the image")
+    expect on_board("load blank.bin\npoke 0 00").stderr
       == "error: the page size is unknown without a layout for version 255\n"
   })
 }
@@ -321,9 +350,8 @@ test "a poke needs the bytes to be there, and the page size" with scenarios {
 const cycles_is_cut = "  cycles: changes, but is past the image's end"
 
 test "a write reports a field that the image cuts off, if it changes" with scenarios {
-  with_checksums(() => {
-    write_file("cut.bin", board[..32])
-    result = on_image("cut.bin", "poke 0x1e 57\npoke 0x1e 01\npoke 0x1d 01 02\nsave")
+  with_examples(() => {
+    result = on_image("half_board.bin", "poke 0x1e 57\npoke 0x1e 01\npoke 0x1d 01 02\nsave")
     expect result.exit_code == 0 and result.stderr == ""
     expect result.stdout.lines() == [
       "wrote 1 byte at 0x001e",
@@ -333,15 +361,14 @@ test "a write reports a field that the image cuts off, if it changes" with scena
       "wrote 2 bytes at 0x001d",
       "  hours: 1200 (0x4b0) -> 16778416 (0x10004b0)",
       cycles_is_cut,
-      "saved cut.bin (32 bytes)",
+      "saved half_board.bin (32 bytes)",
     ]
   })
 }
 
 test "a wrap warning lists a field that the image cuts off" with scenarios {
-  with_checksums(() => {
-    write_file("cut.bin", board[..32])
-    result = on_image("cut.bin", "poke 0x1f 01 02\nn")
+  with_examples(() => {
+    result = on_image("half_board.bin", "poke 0x1f 01 02\nn")
     expect result.exit_code == 0 and result.stdout == "nothing was written\n"
     expect result.stderr.lines() == [
       "warning: writing 2 bytes at 0x001f runs past the end of page 0x0010-0x001f.",
@@ -353,66 +380,63 @@ test "a wrap warning lists a field that the image cuts off" with scenarios {
   })
 }
 
-// The example board after `write trim 1`.
-fn trimmed_board() -> List<u8> { concat([board[..13], [1], board[14..]]) }
-
 test "only save changes a file, and saving elsewhere leaves the original" with scenarios {
-  with_tool(() => {
+  with_examples(() => {
     expect on_board("save new\nwrite trim 1\nsave").exit_code == 0
-    expect read_file_bytes("board") == board and read_file_bytes("new") == trimmed_board()
+    expect read_file_bytes("board.bin") == board and read_file_bytes("new") == trimmed_board
     expect on_board("save no/folder") == refused("can't save no/folder: no such file or folder")
-    expect on_board("write trim 1\nsave").stdout.ends_with("saved board (64 bytes)\n")
-    expect read_file_bytes("board") == trimmed_board()
+    expect on_board("write trim 1\nsave").stdout.ends_with("saved board.bin (64 bytes)\n")
+    expect read_file_bytes("board.bin") == trimmed_board
   })
 }
 
 test "a file's name is taken just as it's typed" with scenarios {
-  name = each("Board", "board #7.BIN", "\"board\"", "~", "-", "é")
-  with_tool(() => {
-    result = on_board("write trim 1\nsave {name}\nload board\nload {name}\nread trim")
+  name = each("Board.bin", "board #7.BIN", "\"board.bin\"", "~", "-", "é")
+  with_examples(() => {
+    result = on_board("write trim 1\nsave {name}\nload board.bin\nload {name}\nread trim")
     expect result.stderr == "" and result.stdout.ends_with("trim = 1\n")
-    expect read_file_bytes(name) == trimmed_board() and read_file_bytes("board") == board
+    expect read_file_bytes(name) == trimmed_board and read_file_bytes("board.bin") == board
   })
 }
 
 test "another file is only overwritten after a yes, even if it's a copy" with scenarios {
-  with_tool(() => {
+  with_examples(() => {
     write_file("backup", board)
     declined = on_board("write trim 1\nsave backup\nn")
     expect declined.stderr.starts_with("warning: backup already exists.\nOverwrite it? [y/N]\n")
     expect declined.stdout.ends_with("nothing was saved\n") and read_file_bytes("backup") == board
     expect on_board("write trim 1\nsave backup\ny").exit_code == 0
-    expect read_file_bytes("backup") == trimmed_board()
+    expect read_file_bytes("backup") == trimmed_board
   })
 }
 
 test "what someone else saves meanwhile isn't overwritten unseen" with scenarios {
-  with_tool(() => {
-    process = start_command("v2 -i board")
-    expect becomes_true(1s, () => process.stdout() == loaded)
-    write_file("board", "theirs")
+  with_examples(() => {
+    process = start_command("v2 -i board.bin")
+    expect becomes_true(1s, () => process.stdout() == board_loaded)
+    write_file("board.bin", "theirs")
     process.type_text("save\n")
-    expect becomes_true(1s, () => process.stderr().contains("board has changed since"))
-    write_file("board", "theirs again")
+    expect becomes_true(1s, () => process.stderr().contains("board.bin has changed since"))
+    write_file("board.bin", "theirs again")
     process.type_text("y\n")
     expect process.wait_for_exit(1s) == 1
-    expect read_file_bytes("board") == "theirs again".bytes
+    expect read_file_bytes("board.bin") == "theirs again".bytes
   })
 }
 
 test "unsaved changes aren't dropped without a warning" with scenarios {
-  with_tool(() => {
-    question = "warning: board has unsaved changes.\nDiscard them? [y/N]\n"
-    kept = on_board("write trim 1\nquit\nn\nload blank\nn\nread trim\nquit\ny")
+  with_examples(() => {
+    question = "warning: board.bin has unsaved changes.\nDiscard them? [y/N]\n"
+    kept = on_board("write trim 1\nquit\nn\nload blank.bin\nn\nread trim\nquit\ny")
     expect kept.exit_code == 0 and kept.stderr == question.repeat(3)
     expect kept.stdout.ends_with("trim = 1\n")
-    expect on_board("write trim 1\nload board\ny\nread trim").stdout.ends_with("trim = -3\n")
+    expect on_board("write trim 1\nload board.bin\ny\nread trim").stdout.ends_with("trim = -3\n")
     expect on_board("write trim 1\nwrite trim -3\nquit").stderr == ""
 
     ended = on_board("write trim 1")
     expect ended.exit_code == 1
-    expect ended.stderr == "error: board has unsaved changes; end with save or quit\n"
-    expect read_file_bytes("board") == board
+    expect ended.stderr == "error: board.bin has unsaved changes; end with save or quit\n"
+    expect read_file_bytes("board.bin") == board
   })
 }
 
@@ -420,10 +444,10 @@ const blank_error = "error: expected y or n, but got a blank line\n"
 
 test "a blank line stops a script before it patches or overwrites the wrong file" with scenarios {
   (command, question) = each(
-    ("load other", "warning: board has unsaved changes.\nDiscard them? [y/N]\n"),
+    ("load other", "warning: board.bin has unsaved changes.\nDiscard them? [y/N]\n"),
     ("save other", "warning: other already exists.\nOverwrite it? [y/N]\n"),
   )
-  with_tool(() => {
+  with_examples(() => {
     write_file("other", board)
     expect on_board("write trim 1\n{command}\n\nwrite gain 2\nsave\n") == CommandResult {
       exit_code: 1,
@@ -431,12 +455,12 @@ test "a blank line stops a script before it patches or overwrites the wrong file
       stderr: "{question}{blank_error}",
     }
 
-    expect read_file_bytes("board") == board and read_file_bytes("other") == board
+    expect read_file_bytes("board.bin") == board and read_file_bytes("other") == board
   })
 }
 
 test "a line of white space stops a script before it saves without a write" with scenarios {
-  with_tool(() => {
+  with_examples(() => {
     result = on_board("write cycles 88\r\n  \r\nsave out\r\n")
     expect result.exit_code == 1 and result.stdout == ""
     expect result.stderr.starts_with("warning: writing 4 bytes at 0x001e runs past the end")
@@ -446,47 +470,49 @@ test "a line of white space stops a script before it saves without a write" with
 }
 
 test "a script that stops at a blank line keeps what it had saved" with scenarios {
-  with_tool(() => {
+  with_examples(() => {
     result = on_board("write trim 1\nsave first\nwrite trim 2\nquit\n\nsave\n")
     expect result.exit_code == 1 and result.stderr.ends_with("Discard them? [y/N]\n{blank_error}")
-    expect read_file_bytes("first") == trimmed_board() and read_file_bytes("board") == board
+    expect read_file_bytes("first") == trimmed_board and read_file_bytes("board.bin") == board
   })
 }
 
 test "a blank line stops a script that's asked about a file that has changed" with scenarios {
-  with_tool(() => {
-    process = start_command("v2 -i board")
-    expect becomes_true(1s, () => process.stdout() == loaded)
-    write_file("board", "theirs")
+  with_examples(() => {
+    process = start_command("v2 -i board.bin")
+    expect becomes_true(1s, () => process.stdout() == board_loaded)
+    write_file("board.bin", "theirs")
     process.type_text("save\n\nsave\ny\n")
-    expect process.wait_for_exit(1s) == 1 and process.stdout() == loaded
+    expect process.wait_for_exit(1s) == 1 and process.stdout() == board_loaded
     expect process.stderr().ends_with("Overwrite it? [y/N]\n{blank_error}")
-    expect read_file_bytes("board") == "theirs".bytes
+    expect read_file_bytes("board.bin") == "theirs".bytes
   })
 }
 
 test "a script carries on after a no, and skips blank lines between commands" with scenarios {
-  with_tool(() => {
+  with_examples(() => {
     result = on_board("write cycles 88\nn\n\nwrite trim 1\n\nsave out\n")
     expect result.exit_code == 0 and result.stdout.starts_with("nothing was written\n")
-    expect read_file_bytes("out") == trimmed_board()
+    expect read_file_bytes("out") == trimmed_board
   })
 }
 
 test "whatever fails, the file is the old image or the new one" with scenarios {
-  with_tool(() => check_all_or_nothing("v2 -i board", input: "write trim 1\nwrite gain 2\nsave"))
+  with_examples(
+    () => check_all_or_nothing("v2 -i board.bin", input: "write trim 1\nwrite gain 2\nsave")
+  )
 }
 
 test "whatever fails, a save elsewhere leaves the old file or the whole image" with scenarios {
-  save = each("save new", "save blank\ny")
-  with_tool(() => check_all_or_nothing("v2 -i board", input: "write trim 1\n{save}"))
+  save = each("save new", "save blank.bin\ny")
+  with_examples(() => check_all_or_nothing("v2 -i board.bin", input: "write trim 1\n{save}"))
 }
 
 test "of two shells that patch one file at once, neither loses the other's patch" with scenarios {
-  with_tool(
+  with_examples(
     () => check_concurrent(
-      "v2 -i board",
-      "v2 -i board",
+      "v2 -i board.bin",
+      "v2 -i board.bin",
       busy: ["changed"],
       first_input: "write trim 1\nsave",
       second_input: "write gain 2\nsave",
@@ -509,11 +535,11 @@ fn press(process: HostProcess, keys: Str, expected: Str) {
 }
 
 test "at a terminal, names complete, and an error doesn't end the shell" with scenarios {
-  with_tool(() => {
+  with_examples(() => {
     process = start_command("v1 v2", has_terminal: true)
     press(process, "read \t\r", "error: usage: read FIELD\neeprom>")
     press(process, "lo\t", "eeprom> load")
-    press(process, " board\r", "16-byte pages\neeprom>")
+    press(process, " board.bin\r", "16-byte pages\neeprom>")
     press(process, "read ga\t\r", "gain = 1.5 (0x3e00)\neeprom>")
     press(process, "oops\u{3}", "\neeprom>")
     press(process, "\u{1b}[A", "eeprom> read gain")
@@ -523,8 +549,8 @@ test "at a terminal, names complete, and an error doesn't end the shell" with sc
 }
 
 test "at a terminal, only a yes lets a write wrap" with scenarios {
-  with_tool(() => {
-    process = start_command("v2 -i board", has_terminal: true)
+  with_examples(() => {
+    process = start_command("v2 -i board.bin", has_terminal: true)
     for keys in ["n\r", "\r", "\u{3}", "\u{4}"] {
       press(process, "write cycles 0x40000005\r", cycles_warning.trim_end())
       press(process, keys, "nothing was written\neeprom>")
@@ -537,14 +563,14 @@ test "at a terminal, only a yes lets a write wrap" with scenarios {
     press(process, "\u{4}", "end with save or quit\neeprom>")
     process.type_text("\u{4}")
     expect process.wait_for_exit(1s) == 0
-    expect read_file_bytes("board") == board
+    expect read_file_bytes("board.bin") == board
   })
 }
 
 test "at any terminal, Enter alone answers no" with scenarios {
   term = each("xterm", "dumb")
-  with_tool(() => {
-    process = start_command("TERM={term} v2 -i board", has_terminal: true)
+  with_examples(() => {
+    process = start_command("TERM={term} v2 -i board.bin", has_terminal: true)
     press(process, "write cycles 88\r", "Write anyway? [y/N]")
     press(process, "\r", "nothing was written\neeprom>")
     press(process, "read cycles\r", "cycles = 87 (0x57)\neeprom>")
@@ -553,22 +579,30 @@ test "at any terminal, Enter alone answers no" with scenarios {
 }
 
 test "at a terminal, a yes overwrites a file or discards changes" with scenarios {
-  with_tool(() => {
-    process = start_command("v2 -i board", has_terminal: true)
-    press(process, "write trim 1\rsave blank\r", "blank already exists.\nOverwrite it? [y/N]")
-    press(process, "y\r", "saved blank (64 bytes)\neeprom>")
-    press(process, "write trim 2\rload board\r", "blank has unsaved changes.\nDiscard them? [y/N]")
+  with_examples(() => {
+    process = start_command("v2 -i board.bin", has_terminal: true)
+    press(
+      process,
+      "write trim 1\rsave blank.bin\r",
+      "blank.bin already exists.\nOverwrite it? [y/N]",
+    )
+    press(process, "y\r", "saved blank.bin (64 bytes)\neeprom>")
+    press(
+      process,
+      "write trim 2\rload board.bin\r",
+      "blank.bin has unsaved changes.\nDiscard them? [y/N]",
+    )
     press(process, "y\rread trim\r", "trim = -3\neeprom>")
-    press(process, "write trim 3\rquit\r", "board has unsaved changes.\nDiscard them? [y/N]")
+    press(process, "write trim 3\rquit\r", "board.bin has unsaved changes.\nDiscard them? [y/N]")
     process.type_text("y\r")
     expect process.wait_for_exit(1s) == 0
-    expect read_file_bytes("blank") == trimmed_board() and read_file_bytes("board") == board
+    expect read_file_bytes("blank.bin") == trimmed_board and read_file_bytes("board.bin") == board
   })
 }
 
 test "at a terminal, the names that complete follow the version" with scenarios {
-  with_tool(() => {
-    process = start_command("v1 v2 -i board", has_terminal: true)
+  with_examples(() => {
+    process = start_command("v1 v2 -i board.bin", has_terminal: true)
     press(process, "write version 1\r", "16-byte pages\neeprom>")
     press(process, "read h\t\r", "heater = on\neeprom>")
     press(process, "read cy\t\r", "there's no field 'cy' under version 1\neeprom>")
@@ -578,24 +612,24 @@ test "at a terminal, the names that complete follow the version" with scenarios 
 }
 
 test "at a terminal, Ctrl-D warns again after another command, or a failed save" with scenarios {
-  with_tool(() => {
-    process = start_command("v2 -i board", has_terminal: true)
+  with_examples(() => {
+    process = start_command("v2 -i board.bin", has_terminal: true)
     for (command, reply) in [("write trim 1", "-3 -> 1"), ("save no/folder", "file or folder")] {
       press(process, "{command}\r", "{reply}\neeprom>")
       press(process, "\u{4}", "end with save or quit\neeprom>")
     }
 
-    press(process, "save\r", "saved board (64 bytes)\neeprom>")
+    press(process, "save\r", "saved board.bin (64 bytes)\neeprom>")
     process.type_text("\u{4}")
-    expect process.wait_for_exit(1s) == 0 and read_file_bytes("board") == trimmed_board()
+    expect process.wait_for_exit(1s) == 0 and read_file_bytes("board.bin") == trimmed_board
   })
 }
 
 test "at a terminal, Ctrl-D warns again after a mistyped command, or any other line"
     with scenarios {
   keys = each("sve\r", "write gain\r", "# a comment\r", "\r", "save\u{3}")
-  with_tool(() => {
-    process = start_command("v2 -i board", has_terminal: true)
+  with_examples(() => {
+    process = start_command("v2 -i board.bin", has_terminal: true)
     press(process, "write trim 1\r\u{4}", "end with save or quit\neeprom>")
     process.type_text("{keys}\u{4}")
     expect process.wait_for_exit(1s) is none
@@ -604,12 +638,12 @@ test "at a terminal, Ctrl-D warns again after a mistyped command, or any other l
 }
 
 test "a dumb terminal gets plain prompts" with scenarios {
-  with_tool(() => {
-    process = start_command("TERM=dumb v2 -i board", has_terminal: true)
+  with_examples(() => {
+    process = start_command("TERM=dumb v2 -i board.bin", has_terminal: true)
     process.type_text("oops\rwrite cycles 0x40000005\ry\rsave\rquit\r")
     expect process.wait_for_exit(1s) == 0
     expect process.terminal_output().contains("eeprom> warning: writing 4 bytes")
-    expect process.terminal_output().contains("saved board")
+    expect process.terminal_output().contains("saved board.bin")
   })
 }
 
@@ -619,12 +653,12 @@ test "wherever any terminal waits, Ctrl-C goes back to the prompt and changes no
   (keys, wait) = each(
     ("", "eeprom>"),
     ("write cycles 0x40000005\r", "Write anyway? [y/N]"),
-    ("save blank\r", "Overwrite it? [y/N]"),
-    ("load blank\r", "Discard them? [y/N]"),
+    ("save blank.bin\r", "Overwrite it? [y/N]"),
+    ("load blank.bin\r", "Discard them? [y/N]"),
     ("quit\r", "Discard them? [y/N]"),
   )
-  with_tool(() => {
-    process = start_command("TERM={term} v2 -i board", has_terminal: true)
+  with_examples(() => {
+    process = start_command("TERM={term} v2 -i board.bin", has_terminal: true)
     press(process, "write trim 1\r", "-3 -> 1\neeprom>")
     press(process, keys, wait)
 
@@ -632,16 +666,17 @@ test "wherever any terminal waits, Ctrl-C goes back to the prompt and changes no
     if term == "dumb" { process.signal(:int) } else { process.type_text("\u{3}") }
     expect process.wait_for_exit(1s) is none and screen(process).ends_with("eeprom>")
 
-    press(process, "save\r", "saved board (64 bytes)\neeprom>")
-    expect read_file_bytes("board") == trimmed_board() and read_file_bytes("blank") == [0xff, 0xff]
+    press(process, "save\r", "saved board.bin (64 bytes)\neeprom>")
+    expect read_file_bytes("board.bin") == trimmed_board
+      and read_file_bytes("blank.bin") == [0xff, 0xff]
     expect not screen(process).contains("error")
   })
 }
 
 test "whenever a signal comes, a dumb terminal doesn't run the rest of a line" with scenarios {
   delay = each(0ms, 1ms, 5ms, 20ms, 100ms)
-  with_tool(() => {
-    process = start_command("TERM=dumb v2 -i board", has_terminal: true)
+  with_examples(() => {
+    process = start_command("TERM=dumb v2 -i board.bin", has_terminal: true)
     press(process, "", "eeprom>")
     process.type_text("#{" ".repeat(4000)}save out\r")
     _ = tasks.sleep(delay)
@@ -691,7 +726,7 @@ test "a session matches a model of the specification" (page: SmallPage, edits: E
     }
   }
 
-  with_tool(() => {
+  with_examples(() => {
     fields = List.filled_by(5, slot => "{1 + 3 * slot} f{slot} bytes 3").join("\n")
     for version in versions {
       write_file("l{version}", "version {version}\npage {page}\n{fields}")
@@ -713,7 +748,7 @@ test "a session matches a model of the specification" (page: SmallPage, edits: E
 // Afterward, every file has to hold what the model's does, or be missing if the model's is.
 fn with_session(seed: u64, makes_mistakes: Bool, scene: fn(edit Session)) {
   var session = Session(seed, makes_mistakes)
-  with_tool(() => {
+  with_examples(() => {
     for name, contents in session.files { write_file(name, contents) }
     session.play(60)
     names = session.files.keys()
@@ -752,35 +787,8 @@ test "at a terminal, refused commands along the way change nothing" (seed: u64) 
   })
 }
 
-const v3_layout: [u8] = embed "../examples/checksums/v3.layout"
-const good: [u8] = embed "../examples/checksums/good.bin"
-
-fn patched(image: [u8], address: Size, bytes: [u8]) -> List<u8> {
-  concat([image[..address], bytes, image[address + bytes.size..]])
-}
-
-// The good image with a bit flipped in `gain`, which both `cal` and `body` cover.
-const hurt = patched(good, 0x13, [0x3f])
-
-fn with_checksums(scene: fn()) {
-  with_tool(() => {
-    write_file("v3", v3_layout)
-    write_file("good.bin", good)
-    write_file("hurt.bin", hurt)
-    write_file("short.bin", good[..24])
-    scene()
-  })
-}
-
-// Runs a script on the image. The result leaves out the line that says it's loaded.
-fn on_image(name: Str, script: Str) -> CommandResult {
-  result = run_command("v1 v2 v3 -i {name}", input: script)
-  expect result.stdout.starts_with("loaded {name} ")
-  CommandResult { ..result, stdout: result.stdout.cut('\n').1 else "" }
-}
-
 test "a checksum is shown in hex, and written like an unsigned number" with scenarios {
-  with_checksums(() => {
+  with_examples(() => {
     expect on_image("good.bin", "fields").stdout.lines()[2..5] == [
       "0x000a  id_sum   sum8 0x0000 0x0009             0x01",
       "0x000b  trim     i8                             -3",
@@ -808,7 +816,7 @@ test "the shell doesn't start with a mistake in a checksum" with scenarios {
     ("0x10 a crc32le 0 3\n0x13 b u8", "4: b overlaps a"),
     ("1 a crc8 2 2\n2 b crc32le 6 6\n6 c crc8 5 5", "4: b covers itself, through c"),
   )
-  with_tool(() => {
+  with_examples(() => {
     write_file("bad", "version 3\npage 16\n{lines}")
     expect run_command("bad") == CommandResult { exit_code: 2, stderr: "eeprom: bad:{message}\n" }
   })
@@ -818,7 +826,7 @@ const body_is_bad = "body: bad, holds 0x507ccbaa but should be 0x8dea122f"
 const cal_is_bad = "cal: bad, holds 0xbd3b but should be 0x8a0b"
 
 test "check judges the bytes as they stand, and stops a script unless all are ok" with scenarios {
-  with_checksums(() => {
+  with_examples(() => {
     expect on_image("good.bin", "check")
       == CommandResult { stdout: "id_sum: ok\nbody: ok\ncal: ok\n" }
     expect on_image("good.bin", "poke 0x13 3f\ncheck\nsave out.bin") == CommandResult {
@@ -833,9 +841,9 @@ test "check judges the bytes as they stand, and stops a script unless all are ok
 
 test "an image with no checksums doesn't pass, and nor does an erased chip" with scenarios {
   command = each("check", "seal")
-  with_checksums(() => {
-    expect on_image("board", command) == refused("layout version 2 has no checksums")
-    expect on_image("blank", command)
+  with_examples(() => {
+    expect on_board(command) == refused("layout version 2 has no checksums")
+    expect on_image("blank.bin", command)
       == refused("no layout was given for version 255, so there are no checksums")
     expect run_command("v3", input: command) == refused("no image is loaded; use load FILE")
   })
@@ -844,7 +852,7 @@ test "an image with no checksums doesn't pass, and nor does an erased chip" with
 const hurt_warnings = "warning: {body_is_bad}\nwarning: {cal_is_bad}\n"
 
 test "a damaged image loads with a warning for each checksum, and no question" with scenarios {
-  with_checksums(() => {
+  with_examples(() => {
     expect on_image("hurt.bin", "check\nsave out.bin") == CommandResult {
       exit_code: 1,
       stdout: "id_sum: ok\n{body_is_bad}\n{cal_is_bad}\n",
@@ -852,9 +860,9 @@ test "a damaged image loads with a warning for each checksum, and no question" w
     }
 
     expect read_file_bytes("out.bin") is none
-    expect on_image("good.bin", "load hurt.bin\nload short.bin\nread body") == CommandResult {
+    expect on_image("good.bin", "load hurt.bin\nload short_good.bin\nread body") == CommandResult {
       stdout: "loaded hurt.bin (32 bytes): layout version 3, with 16-byte pages\n"
-        + "loaded short.bin (24 bytes): layout version 3, with 16-byte pages\nbody = 0x507ccbaa\n",
+        + "loaded short_good.bin (24 bytes): layout version 3, with 16-byte pages\nbody = 0x507ccbaa\n",
       stderr: "{hurt_warnings}warning: body: past the image's end\n",
     }
   })
@@ -864,7 +872,7 @@ const id_sum_question = "warning: id_sum: bad, holds 0x01 but should be 0x00\nSa
 
 test "a bad checksum is only saved after a yes, which doesn't also overwrite a file"
     with scenarios {
-  with_checksums(() => {
+  with_examples(() => {
     write_file("other.bin", "theirs")
     start = "write trim 1\nsave\nwrite serial SN-004218\nsave other.bin\n"
     stopped = on_image("good.bin", "{start}\nsave other.bin\ny\ny")
@@ -884,8 +892,8 @@ test "a bad checksum is only saved after a yes, which doesn't also overwrite a f
 
 test "every save of a damaged or short image asks, even with no changes" with scenarios {
   (name, warnings) =
-    each(("hurt.bin", hurt_warnings), ("short.bin", "warning: body: past the image's end\n"))
-  with_checksums(() => {
+    each(("hurt.bin", hurt_warnings), ("short_good.bin", "warning: body: past the image's end\n"))
+  with_examples(() => {
     result = on_image(name, "save out.bin\ny\nsave\ny")
     expect result.exit_code == 0
     expect result.stderr == warnings + "{warnings}Save anyway? [y/N]\n".repeat(2)
@@ -894,7 +902,7 @@ test "every save of a damaged or short image asks, even with no changes" with sc
 }
 
 test "a patch is sealed from the inside out, and saved without a question" with scenarios {
-  with_checksums(() => {
+  with_examples(() => {
     result = on_image("good.bin", "write gain 2\nread cal\nseal\ncheck\nseal\nsave out.bin")
     expect result.exit_code == 0 and result.stderr == ""
     expect result.stdout.lines() == [
@@ -916,7 +924,7 @@ test "a patch is sealed from the inside out, and saved without a question" with 
 
 test "each type of checksum is sealed in its own byte order, at any page size" with scenarios {
   page = each(16, 1, 3)
-  with_tool(() => {
+  with_examples(() => {
     places = [
       "0x0a a sum8", "0x0b b crc8", "0x0c c crc16le", "0x0e d crc16be", "0x10 e crc32le",
       "0x14 f crc32be",
@@ -933,7 +941,7 @@ const seal_question =
   "warning: this image's checksums weren't all ok when it was loaded.\n" + "Seal anyway? [y/N]\n"
 
 test "damage is only sealed after a yes, and then the shell doesn't ask again" with scenarios {
-  with_checksums(() => {
+  with_examples(() => {
     result = on_image("hurt.bin", "seal\nn\nseal\ny\nwrite gain 1.5\nseal\nsave out.bin")
     expect result.exit_code == 0 and result.stderr == hurt_warnings + seal_question.repeat(2)
     expect result.stdout.lines()[..3] == [
@@ -961,9 +969,9 @@ test "only a yes or a sound image ends the question about damage" with scenarios
     ("good.bin", "load hurt.bin", true),
     ("hurt.bin", "load good.bin", false),
     ("hurt.bin", "seal\ny\nsave\nload hurt.bin", false),
-    ("board", "write version 3", false),
+    ("board.bin", "write version 3", false),
   )
-  with_checksums(() => {
+  with_examples(() => {
     result =
       on_image(name, "{script}\nwrite offset 1\nseal\n{if asks { "y\n" } else { "" }}check\nsave")
 
@@ -974,7 +982,7 @@ test "only a yes or a sound image ends the question about damage" with scenarios
 
 test "at a terminal, a checksum that was spoiled on purpose is sealed without a question"
     with scenarios {
-  with_checksums(() => {
+  with_examples(() => {
     process = start_command("v3 -i good.bin", has_terminal: true)
     press(process, "write cal 65536\r", "from 0 to 65535\neeprom>")
     press(process, "write body 0\r", "Write anyway? [y/N]")
@@ -995,8 +1003,8 @@ test "at a terminal, a checksum that was spoiled on purpose is sealed without a 
 }
 
 test "at a terminal, a seal is refused if the image cuts off a checksum" with scenarios {
-  with_checksums(() => {
-    process = start_command("v3 -i short.bin", has_terminal: true)
+  with_examples(() => {
+    process = start_command("v3 -i short_good.bin", has_terminal: true)
     press(process, "", "16-byte pages\nwarning: body: past the image's end\neeprom>")
     press(
       process,
@@ -1020,7 +1028,7 @@ test "mending a damaged version doesn't let a seal hide the rest of the damage" 
     (List.filled(32, u8(0xff)), true),
     (patched(good, 0, [0x83]), false),
   )
-  with_checksums(() => {
+  with_examples(() => {
     write_file("returned", image)
     answers = if asks { "n\nseal\ny\n" } else { "" }
     script = "write version 3\nwrite offset 1\nseal\n{answers}write gain 2\nseal\ncheck\nsave"
@@ -1029,18 +1037,8 @@ test "mending a damaged version doesn't let a seal hide the rest of the damage" 
   })
 }
 
-// An image of version 1.
-const old_board: [u8] = embed "../examples/old.bin"
-
-fn with_sources(scene: fn()) {
-  with_checksums(() => {
-    write_file("old.bin", old_board)
-    scene()
-  })
-}
-
 test "fields are copied from another layout version, whose file doesn't change" with scenarios {
-  with_sources(() => {
+  with_examples(() => {
     result = on_board("copy serial old.bin\ncopy heater old.bin\ncopy gain old.bin\nsave")
     expect result.exit_code == 0 and result.stderr == ""
     expect result.stdout.lines() == [
@@ -1050,16 +1048,16 @@ test "fields are copied from another layout version, whose file doesn't change" 
       "  heater: on -> off",
       "wrote 2 bytes at 0x0010",
       "  gain: 1.5 (0x3e00) -> 1.099609375 (0x3c66)",
-      "saved board (64 bytes)",
+      "saved board.bin (64 bytes)",
     ]
     expect read_file_bytes("old.bin") == old_board
-    expect read_file_bytes("board")
+    expect read_file_bytes("board.bin")
       == patched(patched(board, 1, "SN-0007\0\0\0\0\0"), 0x10, [0x66, 0x3c])
   })
 }
 
 test "a copy from a sound image is sealed and saved like any patch" with scenarios {
-  with_sources(() => {
+  with_examples(() => {
     write_file("old board.bin", old_board)
     first = "copy gain old board.bin\nread cal\nseal\nsave out.bin"
     result = on_image("good.bin", "{first}\nload good.bin\ncopy gain out.bin\nseal\nsave")
@@ -1072,23 +1070,23 @@ test "a copy from a sound image is sealed and saved like any patch" with scenari
 }
 
 test "a copy reads the file as it is on disk, and keeps other unsaved changes" with scenarios {
-  with_sources(() => {
-    restored = on_board("write gain 2\ncopy gain board")
+  with_examples(() => {
+    restored = on_board("write gain 2\ncopy gain board.bin")
     expect restored.exit_code == 0 and restored.stderr == ""
     expect restored.stdout.ends_with("  gain: 2 (0x4000) -> 1.5 (0x3e00)\n")
 
     unsaved = on_board("copy gain old.bin")
-    expect unsaved.stderr == "error: board has unsaved changes; end with save or quit\n"
-    expect read_file_bytes("board") == board
+    expect unsaved.stderr == "error: board.bin has unsaved changes; end with save or quit\n"
+    expect read_file_bytes("board.bin") == board
 
-    expect on_board("write trim 1\nwrite gain 2\ncopy gain board\nsave").exit_code == 0
-    expect read_file_bytes("board") == trimmed_board()
+    expect on_board("write trim 1\nwrite gain 2\ncopy gain board.bin\nsave").exit_code == 0
+    expect read_file_bytes("board.bin") == trimmed_board
   })
 }
 
 test "a copy that would wrap asks as a write does" with scenarios {
-  with_sources(() => {
-    result = on_board("copy cycles board\nn\ncopy cycles board\ny\nsave out.bin")
+  with_examples(() => {
+    result = on_board("copy cycles board.bin\nn\ncopy cycles board.bin\ny\nsave out.bin")
     expect result.exit_code == 0 and result.stderr.count("Write anyway?") == 2
     expect result.stdout.lines() == [
       "nothing was written",
@@ -1103,7 +1101,7 @@ test "a copy that would wrap asks as a write does" with scenarios {
 }
 
 test "at a terminal, a copy follows each field's own width, order and bit" with scenarios {
-  with_sources(() => {
+  with_examples(() => {
     fields = "1 gain f16be\n3 trim i16be\n5 heater flag 3\n6 hours u8\n7 offset u16le"
     write_file("v5", "version 5\npage 16\n{fields}")
     five = concat([[5], List.filled(15, u8(0))])
@@ -1111,14 +1109,18 @@ test "at a terminal, a copy follows each field's own width, order and bit" with 
     write_file("nan.bin", patched(old_board, 0x0a, [0x01, 0xfe]))
 
     process = start_command("v1 v2 v5 -i five", has_terminal: true)
-    press(process, "co\t ga\t board\r", "  gain: 0 (0x0000) -> 1.5 (0x3e00)\neeprom>")
-    press(process, "copy trim board\r", "  trim: 0 -> -3\neeprom>")
-    press(process, "copy heater board\r", "  heater: off -> on\neeprom>")
-    press(process, "copy hours board\r", "error: hours takes a whole number from 0 to 255\neeprom>")
+    press(process, "co\t ga\t board.bin\r", "  gain: 0 (0x0000) -> 1.5 (0x3e00)\neeprom>")
+    press(process, "copy trim board.bin\r", "  trim: 0 -> -3\neeprom>")
+    press(process, "copy heater board.bin\r", "  heater: off -> on\neeprom>")
     press(
       process,
-      "copy offset board\r",
-      "error: offset is a whole number here, but a half-precision number in board\neeprom>",
+      "copy hours board.bin\r",
+      "error: hours takes a whole number from 0 to 255\neeprom>",
+    )
+    press(
+      process,
+      "copy offset board.bin\r",
+      "error: offset is a whole number here, but a half-precision number in board.bin\neeprom>",
     )
     press(process, "save\r", "saved five (16 bytes)\neeprom>")
     expect read_file_bytes("five") == patched(five, 1, [0x3e, 0x00, 0xff, 0xfd, 0x08])
@@ -1127,21 +1129,21 @@ test "at a terminal, a copy follows each field's own width, order and bit" with 
 }
 
 test "at a terminal, a copy that's refused leaves nothing to save" with scenarios {
-  with_sources(() => {
-    write_file("blank.bin", List.filled(16, u8(0xff)))
-    write_file("cut.bin", old_board[..11])
+  with_examples(() => {
+    write_file("unknown.bin", List.filled(16, u8(0xff)))
+    write_file("short_old.bin", old_board[..11])
     process = start_command("v1 v2 v3 -i old.bin", has_terminal: true)
     for (operands, message) in [
       (
-        "serial board",
+        "serial board.bin",
         `serial takes at most 8 bytes of text, bare or in quotes with \", \\ and \` + "\nxNN",
       ),
-      ("mac board", "there's no field 'mac' under version 1"),
+      ("mac board.bin", "there's no field 'mac' under version 1"),
       ("gain", "usage: copy FIELD FILE"),
       ("gain missing.bin", "can't load missing.bin: no such file or folder"),
-      ("gain empty", "can't load empty: it's empty"),
-      ("gain blank.bin", "there's no field 'gain' in blank.bin, under version 255"),
-      ("gain cut.bin", "gain runs past the end of cut.bin, which has 11 bytes"),
+      ("gain empty.bin", "can't load empty.bin: it's empty"),
+      ("gain unknown.bin", "there's no field 'gain' in unknown.bin, under version 255"),
+      ("gain short_old.bin", "gain runs past the end of short_old.bin, which has 11 bytes"),
     ] {
       press(process, "copy {operands}\r", "error: {message}\neeprom>")
     }
@@ -1153,18 +1155,18 @@ test "at a terminal, a copy that's refused leaves nothing to save" with scenario
 
 test "a script stops at a copy of a checksum, or of a field that's missing or cut off"
     with scenarios {
-  with_sources(() => {
+  with_examples(() => {
     expect on_image("good.bin", "copy cal good.bin")
       == refused("cal is a checksum, which can't be copied; use seal")
     expect on_image("good.bin", "copy trim old.bin")
       == refused("there's no field 'trim' in old.bin, under version 1")
     expect run_command("v1", input: "copy gain old.bin")
       == refused("no image is loaded; use load FILE")
-    expect on_image("short", "copy offset board")
+    expect on_image("short_board.bin", "copy offset board.bin")
       == refused("offset runs past the end of the image, which has 19 bytes")
 
     write_file("v2", "version 2\npage 16\n1 cal u16be")
-    expect on_image("board", "copy cal good.bin")
+    expect on_board("copy cal good.bin")
       == refused("cal is a whole number here, but a checksum in good.bin")
   })
 }
@@ -1175,7 +1177,7 @@ const copied_question = "{copied_warning}Seal anyway? [y/N]\n"
 
 test "damage that's copied from another image is only sealed after a warning and a yes"
     with scenarios {
-  with_sources(() => {
+  with_examples(() => {
     expect on_image("good.bin", "copy gain hurt.bin\nseal\nsave") == CommandResult {
       exit_code: 1,
       stdout: "wrote 2 bytes at 0x0012\n  gain: 1.5 (0x3e00) -> 1.75 (0x3f00)\n",
@@ -1191,7 +1193,7 @@ test "damage that's copied from another image is only sealed after a warning and
 
 test "one question covers the damage that was loaded and the damage that was copied"
     with scenarios {
-  with_sources(() => {
+  with_examples(() => {
     result = on_image("hurt.bin", "copy gain hurt.bin\nseal\ny\nwrite gain 2\nseal\nsave")
     expect result.exit_code == 0
     expect result.stderr
@@ -1202,18 +1204,18 @@ test "one question covers the damage that was loaded and the damage that was cop
 test "a seal only asks about a copy that was made, of a value that a bad checksum covers"
     with scenarios {
   (name, script, asks) = each(
-    ("good.bin", "copy gain short.bin", true),
+    ("good.bin", "copy gain short_good.bin", true),
     ("good.bin", "copy gain hurt.bin\nsave out.bin\ny", true),
     ("good.bin", "copy gain hurt.bin\ncopy trim good.bin", true),
     ("good.bin", "copy gain hurt.bin\nload good.bin\nn", true),
     ("hurt.bin", "seal\ny\ncopy gain hurt.bin", true),
-    ("board", "copy offset hurt.bin\nwrite version 3", true),
+    ("board.bin", "copy offset hurt.bin\nwrite version 3", true),
     ("across", "copy gain hurt.bin\ny\nwrite version 3", true),
     ("across", "copy gain hurt.bin\nn\nwrite version 3", false),
     ("good.bin", "copy serial hurt.bin\ncopy trim hurt.bin", false),
     ("good.bin", "copy gain hurt.bin\nload good.bin\ny", false),
   )
-  with_sources(() => {
+  with_examples(() => {
     write_file("v1", "version 1\npage 16\n0x1f gain f16le")
     write_file("across", concat([[1], List.filled(39, u8(0))]))
     result =
