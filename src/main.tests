@@ -4,8 +4,7 @@ import codec
 import tasks
 import extra/tui
 import server/scenarios {
-  CommandResult, HostProcess, becomes_true, check_all_or_nothing, check_concurrent, read_file_bytes,
-  run_command, start_command, write_file,
+  CommandResult, HostProcess, becomes_true, read_file_bytes, run_command, start_command, write_file,
 }
 import ./model_session { Session }
 
@@ -23,10 +22,14 @@ fn patched(image: [u8], address: Size, bytes: [u8]) -> List<u8> {
 }
 
 // The example board after `write trim 1`.
-const trimmed_board = patched(board, 0x0d, [1])
+pub const trimmed_board = patched(board, 0x0d, [1])
 
 // The good image with a bit flipped in `gain`, which both `cal` and `body` cover.
 const hurt = patched(good, 0x13, [0x3f])
+
+// What `check` says of that image.
+const body_is_bad = "body: bad, holds 0x507ccbaa but should be 0x8dea122f"
+const cal_is_bad = "cal: bad, holds 0xbd3b but should be 0x8a0b"
 
 // Runs the scene on a machine that has the program, and the example layouts and images.
 pub fn with_examples(scene: fn()) {
@@ -47,7 +50,7 @@ pub fn with_examples(scene: fn()) {
   scenarios.run(main, autostart: false, files: files, scene)
 }
 
-const board_loaded = "loaded board.bin (64 bytes): layout version 2, with 16-byte pages\n"
+pub const board_loaded = "loaded board.bin (64 bytes): layout version 2, with 16-byte pages\n"
 
 // Runs a script on the image. The result leaves out the line that says it's loaded.
 pub fn on_image(name: Str, script: Str) -> CommandResult {
@@ -64,15 +67,20 @@ pub fn refused(message: Str) -> CommandResult {
   CommandResult { exit_code: 1, stderr: "error: {message}\n" }
 }
 
-test "a script stops at its first error" with scenarios {
-  with_examples(() => {
-    expect on_board("read gian\nread gain") == refused("there's no field 'gian' under version 2")
-    expect on_board("load x\nread gain") == refused("can't load x: no such file or folder")
-    expect on_board("load empty.bin") == refused("can't load empty.bin: it's empty")
-    expect on_board("\u{1b}[2J") == refused("there's no command '\u{fffd}[2J'; try help")
-    expect run_command("v1", input: "fields") == refused("no image is loaded; use load FILE")
-    expect run_command("v1", input: [0xff]) == refused("the line isn't UTF-8")
-  })
+pub const blank_error = "error: expected y or n, but got a blank line\n"
+
+// What the terminal shows, without the blanks at the ends of its lines.
+pub fn screen(process: HostProcess) -> Text {
+  var pane = tui.Pane.new(80, 24, 0)
+  _ = pane.push(process.terminal_output().bytes)
+  pane.frame(0).text().lines().map(line => line.trim_end()).join("\n").trim_end()
+}
+
+// Types the keys, and waits until the screen ends with the text.
+pub fn press(process: HostProcess, keys: Str, expected: Str) {
+  process.type_text(keys)
+  _ = becomes_true(1s, () => screen(process).ends_with(expected))
+  expect screen(process).last_bytes(expected.size) == expected
 }
 
 test "the shell doesn't start with a bad layout or image" with scenarios {
@@ -97,160 +105,6 @@ test "the last --image counts" with scenarios {
     expect run_command("v2 -i short_board.bin --image board.bin")
       == CommandResult { stdout: board_loaded }
   })
-}
-
-test "only save changes a file, and saving elsewhere leaves the original" with scenarios {
-  with_examples(() => {
-    expect on_board("save new\nwrite trim 1\nsave").exit_code == 0
-    expect read_file_bytes("board.bin") == board and read_file_bytes("new") == trimmed_board
-    expect on_board("save no/folder") == refused("can't save no/folder: no such file or folder")
-    expect on_board("write trim 1\nsave").stdout.ends_with("saved board.bin (64 bytes)\n")
-    expect read_file_bytes("board.bin") == trimmed_board
-  })
-}
-
-test "a file's name is taken just as it's typed" with scenarios {
-  name = each("Board.bin", "board #7.BIN", "\"board.bin\"", "~", "-", "é")
-  with_examples(() => {
-    result = on_board("write trim 1\nsave {name}\nload board.bin\nload {name}\nread trim")
-    expect result.stderr == "" and result.stdout.ends_with("trim = 1\n")
-    expect read_file_bytes(name) == trimmed_board and read_file_bytes("board.bin") == board
-  })
-}
-
-test "another file is only overwritten after a yes, even if it's a copy" with scenarios {
-  with_examples(() => {
-    write_file("backup", board)
-    declined = on_board("write trim 1\nsave backup\nn")
-    expect declined.stderr.starts_with("warning: backup already exists.\nOverwrite it? [y/N]\n")
-    expect declined.stdout.ends_with("nothing was saved\n") and read_file_bytes("backup") == board
-    expect on_board("write trim 1\nsave backup\ny").exit_code == 0
-    expect read_file_bytes("backup") == trimmed_board
-  })
-}
-
-test "what someone else saves meanwhile isn't overwritten unseen" with scenarios {
-  with_examples(() => {
-    process = start_command("v2 -i board.bin")
-    expect becomes_true(1s, () => process.stdout() == board_loaded)
-    write_file("board.bin", "theirs")
-    process.type_text("save\n")
-    expect becomes_true(1s, () => process.stderr().contains("board.bin has changed since"))
-    write_file("board.bin", "theirs again")
-    process.type_text("y\n")
-    expect process.wait_for_exit(1s) == 1
-    expect read_file_bytes("board.bin") == "theirs again".bytes
-  })
-}
-
-test "unsaved changes aren't dropped without a warning" with scenarios {
-  with_examples(() => {
-    question = "warning: board.bin has unsaved changes.\nDiscard them? [y/N]\n"
-    kept = on_board("write trim 1\nquit\nn\nload blank.bin\nn\nread trim\nquit\ny")
-    expect kept.exit_code == 0 and kept.stderr == question.repeat(3)
-    expect kept.stdout.ends_with("trim = 1\n")
-    expect on_board("write trim 1\nload board.bin\ny\nread trim").stdout.ends_with("trim = -3\n")
-    expect on_board("write trim 1\nwrite trim -3\nquit").stderr == ""
-
-    ended = on_board("write trim 1")
-    expect ended.exit_code == 1
-    expect ended.stderr == "error: board.bin has unsaved changes; end with save or quit\n"
-    expect read_file_bytes("board.bin") == board
-  })
-}
-
-const blank_error = "error: expected y or n, but got a blank line\n"
-
-test "a blank line stops a script before it patches or overwrites the wrong file" with scenarios {
-  (command, question) = each(
-    ("load other", "warning: board.bin has unsaved changes.\nDiscard them? [y/N]\n"),
-    ("save other", "warning: other already exists.\nOverwrite it? [y/N]\n"),
-  )
-  with_examples(() => {
-    write_file("other", board)
-    expect on_board("write trim 1\n{command}\n\nwrite gain 2\nsave\n") == CommandResult {
-      exit_code: 1,
-      stdout: "wrote 1 byte at 0x000d\n  trim: -3 -> 1\n",
-      stderr: "{question}{blank_error}",
-    }
-
-    expect read_file_bytes("board.bin") == board and read_file_bytes("other") == board
-  })
-}
-
-test "a line of white space stops a script before it saves without a write" with scenarios {
-  with_examples(() => {
-    result = on_board("write cycles 88\r\n  \r\nsave out\r\n")
-    expect result.exit_code == 1 and result.stdout == ""
-    expect result.stderr.starts_with("warning: writing 4 bytes at 0x001e runs past the end")
-    expect result.stderr.ends_with("Write anyway? [y/N]\n{blank_error}")
-    expect read_file_bytes("out") is none
-  })
-}
-
-test "a script that stops at a blank line keeps what it had saved" with scenarios {
-  with_examples(() => {
-    result = on_board("write trim 1\nsave first\nwrite trim 2\nquit\n\nsave\n")
-    expect result.exit_code == 1 and result.stderr.ends_with("Discard them? [y/N]\n{blank_error}")
-    expect read_file_bytes("first") == trimmed_board and read_file_bytes("board.bin") == board
-  })
-}
-
-test "a blank line stops a script that's asked about a file that has changed" with scenarios {
-  with_examples(() => {
-    process = start_command("v2 -i board.bin")
-    expect becomes_true(1s, () => process.stdout() == board_loaded)
-    write_file("board.bin", "theirs")
-    process.type_text("save\n\nsave\ny\n")
-    expect process.wait_for_exit(1s) == 1 and process.stdout() == board_loaded
-    expect process.stderr().ends_with("Overwrite it? [y/N]\n{blank_error}")
-    expect read_file_bytes("board.bin") == "theirs".bytes
-  })
-}
-
-test "a script carries on after a no, and skips blank lines between commands" with scenarios {
-  with_examples(() => {
-    result = on_board("write cycles 88\nn\n\nwrite trim 1\n\nsave out\n")
-    expect result.exit_code == 0 and result.stdout.starts_with("nothing was written\n")
-    expect read_file_bytes("out") == trimmed_board
-  })
-}
-
-test "whatever fails, the file is the old image or the new one" with scenarios {
-  with_examples(
-    () => check_all_or_nothing("v2 -i board.bin", input: "write trim 1\nwrite gain 2\nsave")
-  )
-}
-
-test "whatever fails, a save elsewhere leaves the old file or the whole image" with scenarios {
-  save = each("save new", "save blank.bin\ny")
-  with_examples(() => check_all_or_nothing("v2 -i board.bin", input: "write trim 1\n{save}"))
-}
-
-test "of two shells that patch one file at once, neither loses the other's patch" with scenarios {
-  with_examples(
-    () => check_concurrent(
-      "v2 -i board.bin",
-      "v2 -i board.bin",
-      busy: ["changed"],
-      first_input: "write trim 1\nsave",
-      second_input: "write gain 2\nsave",
-    )
-  )
-}
-
-// What the terminal shows, without the blanks at the ends of its lines.
-fn screen(process: HostProcess) -> Text {
-  var pane = tui.Pane.new(80, 24, 0)
-  _ = pane.push(process.terminal_output().bytes)
-  pane.frame(0).text().lines().map(line => line.trim_end()).join("\n").trim_end()
-}
-
-// Types the keys, and waits until the screen ends with the text.
-pub fn press(process: HostProcess, keys: Str, expected: Str) {
-  process.type_text(keys)
-  _ = becomes_true(1s, () => screen(process).ends_with(expected))
-  expect screen(process).last_bytes(expected.size) == expected
 }
 
 test "at a terminal, names complete, and an error doesn't end the shell" with scenarios {
@@ -278,28 +132,6 @@ test "at any terminal, Enter alone answers no" with scenarios {
   })
 }
 
-test "at a terminal, a yes overwrites a file or discards changes" with scenarios {
-  with_examples(() => {
-    process = start_command("v2 -i board.bin", has_terminal: true)
-    press(
-      process,
-      "write trim 1\rsave blank.bin\r",
-      "blank.bin already exists.\nOverwrite it? [y/N]",
-    )
-    press(process, "y\r", "saved blank.bin (64 bytes)\neeprom>")
-    press(
-      process,
-      "write trim 2\rload board.bin\r",
-      "blank.bin has unsaved changes.\nDiscard them? [y/N]",
-    )
-    press(process, "y\rread trim\r", "trim = -3\neeprom>")
-    press(process, "write trim 3\rquit\r", "board.bin has unsaved changes.\nDiscard them? [y/N]")
-    process.type_text("y\r")
-    expect process.wait_for_exit(1s) == 0
-    expect read_file_bytes("blank.bin") == trimmed_board and read_file_bytes("board.bin") == board
-  })
-}
-
 test "at a terminal, the names that complete follow the version" with scenarios {
   with_examples(() => {
     process = start_command("v1 v2 -i board.bin", has_terminal: true)
@@ -308,32 +140,6 @@ test "at a terminal, the names that complete follow the version" with scenarios 
     press(process, "read cy\t\r", "there's no field 'cy' under version 1\neeprom>")
     press(process, "write version 2\r", "16-byte pages\neeprom>")
     press(process, "read cy\t\r", "cycles = 87 (0x57)\neeprom>")
-  })
-}
-
-test "at a terminal, Ctrl-D warns again after another command, or a failed save" with scenarios {
-  with_examples(() => {
-    process = start_command("v2 -i board.bin", has_terminal: true)
-    for (command, reply) in [("write trim 1", "-3 -> 1"), ("save no/folder", "file or folder")] {
-      press(process, "{command}\r", "{reply}\neeprom>")
-      press(process, "\u{4}", "end with save or quit\neeprom>")
-    }
-
-    press(process, "save\r", "saved board.bin (64 bytes)\neeprom>")
-    process.type_text("\u{4}")
-    expect process.wait_for_exit(1s) == 0 and read_file_bytes("board.bin") == trimmed_board
-  })
-}
-
-test "at a terminal, Ctrl-D warns again after a mistyped command, or any other line"
-    with scenarios {
-  keys = each("sve\r", "write gain\r", "# a comment\r", "\r", "save\u{3}")
-  with_examples(() => {
-    process = start_command("v2 -i board.bin", has_terminal: true)
-    press(process, "write trim 1\r\u{4}", "end with save or quit\neeprom>")
-    process.type_text("{keys}\u{4}")
-    expect process.wait_for_exit(1s) is none
-    expect screen(process).count("end with save or quit") == 2
   })
 }
 
@@ -521,9 +327,6 @@ test "the shell doesn't start with a mistake in a checksum" with scenarios {
     expect run_command("bad") == CommandResult { exit_code: 2, stderr: "eeprom: bad:{message}\n" }
   })
 }
-
-const body_is_bad = "body: bad, holds 0x507ccbaa but should be 0x8dea122f"
-const cal_is_bad = "cal: bad, holds 0xbd3b but should be 0x8a0b"
 
 test "check judges the bytes as they stand, and stops a script unless all are ok" with scenarios {
   with_examples(() => {
