@@ -1,12 +1,10 @@
 // Runs the real main on a simulated machine. This file has the tests of starting up, and the
 // helpers for those in end_to_end/, which has a file for each subject.
 import codec
-import tasks
 import extra/tui
 import server/scenarios {
   CommandResult, HostProcess, becomes_true, read_file_bytes, run_command, start_command, write_file,
 }
-import ./model_session { Session }
 
 const v1_layout: [u8] = embed "../examples/v1.layout"
 const v2_layout: [u8] = embed "../examples/v2.layout"
@@ -104,192 +102,6 @@ test "the last --image counts" with scenarios {
   with_examples(() => {
     expect run_command("v2 -i short_board.bin --image board.bin")
       == CommandResult { stdout: board_loaded }
-  })
-}
-
-test "at a terminal, names complete, and an error doesn't end the shell" with scenarios {
-  with_examples(() => {
-    process = start_command("v1 v2", has_terminal: true)
-    press(process, "read \t\r", "error: usage: read FIELD\neeprom>")
-    press(process, "lo\t", "eeprom> load")
-    press(process, " board.bin\r", "16-byte pages\neeprom>")
-    press(process, "read ga\t\r", "gain = 1.5 (0x3e00)\neeprom>")
-    press(process, "oops\u{3}", "\neeprom>")
-    press(process, "\u{1b}[A", "eeprom> read gain")
-    process.type_text("\rquit\r")
-    expect process.wait_for_exit(1s) == 0
-  })
-}
-
-test "at any terminal, Enter alone answers no" with scenarios {
-  term = each("xterm", "dumb")
-  with_examples(() => {
-    process = start_command("TERM={term} v2 -i board.bin", has_terminal: true)
-    press(process, "write cycles 88\r", "Write anyway? [y/N]")
-    press(process, "\r", "nothing was written\neeprom>")
-    press(process, "read cycles\r", "cycles = 87 (0x57)\neeprom>")
-    expect not screen(process).contains("error")
-  })
-}
-
-test "at a terminal, the names that complete follow the version" with scenarios {
-  with_examples(() => {
-    process = start_command("v1 v2 -i board.bin", has_terminal: true)
-    press(process, "write version 1\r", "16-byte pages\neeprom>")
-    press(process, "read h\t\r", "heater = on\neeprom>")
-    press(process, "read cy\t\r", "there's no field 'cy' under version 1\neeprom>")
-    press(process, "write version 2\r", "16-byte pages\neeprom>")
-    press(process, "read cy\t\r", "cycles = 87 (0x57)\neeprom>")
-  })
-}
-
-test "a dumb terminal gets plain prompts" with scenarios {
-  with_examples(() => {
-    process = start_command("TERM=dumb v2 -i board.bin", has_terminal: true)
-    process.type_text("oops\rwrite cycles 0x40000005\ry\rsave\rquit\r")
-    expect process.wait_for_exit(1s) == 0
-    expect process.terminal_output().contains("eeprom> warning: writing 4 bytes")
-    expect process.terminal_output().contains("saved board.bin")
-  })
-}
-
-test "wherever any terminal waits, Ctrl-C goes back to the prompt and changes nothing"
-    with scenarios {
-  term = each("xterm", "dumb")
-  (keys, wait) = each(
-    ("", "eeprom>"),
-    ("write cycles 0x40000005\r", "Write anyway? [y/N]"),
-    ("save blank.bin\r", "Overwrite it? [y/N]"),
-    ("load blank.bin\r", "Discard them? [y/N]"),
-    ("quit\r", "Discard them? [y/N]"),
-  )
-  with_examples(() => {
-    process = start_command("TERM={term} v2 -i board.bin", has_terminal: true)
-    press(process, "write trim 1\r", "-3 -> 1\neeprom>")
-    press(process, keys, wait)
-
-    // Only the line editor takes Ctrl-C as a key. Any other time, the terminal sends a signal.
-    if term == "dumb" { process.signal(:int) } else { process.type_text("\u{3}") }
-    expect process.wait_for_exit(1s) is none and screen(process).ends_with("eeprom>")
-
-    press(process, "save\r", "saved board.bin (64 bytes)\neeprom>")
-    expect read_file_bytes("board.bin") == trimmed_board
-      and read_file_bytes("blank.bin") == [0xff, 0xff]
-    expect not screen(process).contains("error")
-  })
-}
-
-test "whenever a signal comes, a dumb terminal doesn't run the rest of a line" with scenarios {
-  delay = each(0ms, 1ms, 5ms, 20ms, 100ms)
-  with_examples(() => {
-    process = start_command("TERM=dumb v2 -i board.bin", has_terminal: true)
-    press(process, "", "eeprom>")
-    process.type_text("#{" ".repeat(4000)}save out\r")
-    _ = tasks.sleep(delay)
-    process.signal(:int)
-    expect process.wait_for_exit(1m) is none
-
-    press(process, "read trim\r", "trim = -3\neeprom>")
-    expect read_file_bytes("out") is none
-  })
-}
-
-type SmallPage = Int where 1 <= it <= 8
-type Slot = Int where 0 <= it <= 4
-type PokeAddress = Int where 1 <= it <= 15
-type PokeBytes = List<u8> where 1 <= it.size <= 12
-type Edit = field(Slot, [u8; 3]) | poke(PokeAddress, PokeBytes)
-type Edits = List<(Edit, Bool)> where it.size <= 12
-
-// The layout has five 3-byte fields after the version. Each edit comes with its answer, in case it
-// wraps. A wrap may reach the version, so every version has that layout.
-test "a session matches a model of the specification" (page: SmallPage, edits: Edits)
-    with scenarios {
-  var memory = List.filled(24, u8(0)), versions = Set.of([u8(0)])
-  var script = "", reads = List<Text>(), question_count = 0
-  for (change, says_yes) in edits {
-    (address, bytes) = match change {
-      :field(slot, value) => (1 + 3 * slot, copy value[..])
-      :poke(at, given) => (Int(at), copy given[..])
-    }
-
-    target = if change is :field(slot, _) { "write f{slot}" } else { "poke {address}" }
-    script.add("{target} {codec.hex(bytes)}\n")
-    crosses = address / page != (address + bytes.size - 1) / page
-    if crosses {
-      script.add(if says_yes { "y\n" } else { "n\n" })
-      question_count += 1
-    }
-
-    if says_yes or not crosses {
-      for i, byte in bytes { memory[address / page * page + (address + i) % page] = byte }
-      versions.add(memory[0])
-    }
-
-    for slot in 0..5 {
-      script.add("read f{slot}\n")
-      reads.push("f{slot} = {memory[1 + 3 * slot..][..3].map(byte => byte.hex(2)).join(" ")}")
-    }
-  }
-
-  with_examples(() => {
-    fields = List.filled_by(5, slot => "{1 + 3 * slot} f{slot} bytes 3").join("\n")
-    for version in versions {
-      write_file("l{version}", "version {version}\npage {page}\n{fields}")
-    }
-
-    write_file("image", List.filled(24, u8(0)))
-
-    layouts = versions.map(version => "l{version}").join(" ")
-    result = run_command("{layouts} -i image", input: "{script}save")
-    expect result.exit_code == 0
-    expect result.stdout.lines().filter(line => line.starts_with("f")).join("\n")
-      == reads.join("\n")
-    expect result.stderr.count("warning: ") == question_count
-    expect read_file_bytes("image") == memory
-  })
-}
-
-// Gives the scene a session that's been played out, on a machine with the files that it began with.
-// Afterward, every file has to hold what the model's does, or be missing if the model's is.
-fn with_session(seed: u64, makes_mistakes: Bool, scene: fn(edit Session)) {
-  var session = Session(seed, makes_mistakes)
-  with_examples(() => {
-    for name, contents in session.files { write_file(name, contents) }
-    session.play(60)
-    names = session.files.keys()
-    scene(edit session)
-    for name in names { expect read_file_bytes(name) == session.files.get(name) }
-  })
-}
-
-test "a script over three random layouts says and saves what the model does" (seed: u64)
-    with scenarios {
-  with_session(seed, makes_mistakes: false, (edit session) => {
-    result = run_command("v1 v2 v3", input: session.text([:command, :answer]))
-    expect result.stdout.lines() == session.text([:output]).lines()
-    expect result.stderr.lines() == session.text([:error]).lines()
-    expect result.exit_code == 0
-  })
-}
-
-test "a script stops at any question that it doesn't answer, and saves no more" (seed: u64)
-    with scenarios {
-  with_session(seed, makes_mistakes: false, (edit session) => {
-    exit_code = session.miss_an_answer()
-    result = run_command("v1 v2 v3", input: session.text([:command, :answer]))
-    expect result.exit_code == exit_code
-    expect result.stdout.lines() == session.text([:output]).lines()
-    expect result.stderr.lines() == session.text([:error]).lines()
-  })
-}
-
-test "at a terminal, refused commands along the way change nothing" (seed: u64) with scenarios {
-  with_session(seed, makes_mistakes: true, (edit session) => {
-    process = start_command("TERM=dumb v1 v2 v3", has_terminal: true)
-    process.type_text("{session.text([:command, :answer])}quit\n".replace("\n", "\r"))
-    expect process.wait_for_exit(5m) == 0  // Each byte that's read takes some simulated time.
-    expect process.terminal_output().lines() == "{session.screen()}eeprom> ".lines()
   })
 }
 
