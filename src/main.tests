@@ -1,6 +1,5 @@
 // Runs the real main on a simulated machine. This file has the tests of starting up, and the
 // helpers for those in end_to_end/, which has a file for each subject.
-import codec
 import extra/tui
 import server/scenarios {
   CommandResult, HostProcess, becomes_true, read_file_bytes, run_command, start_command, write_file,
@@ -13,9 +12,9 @@ const v3_layout: [u8] = embed "../examples/checksums/v3.layout"
 // The example images have versions 1, 2 and 3. Only version 3 has checksums.
 const old_board: [u8] = embed "../examples/old.bin"
 pub const board: [u8] = embed "../examples/board.bin"
-const good: [u8] = embed "../examples/checksums/good.bin"
+pub const good: [u8] = embed "../examples/checksums/good.bin"
 
-fn patched(image: [u8], address: Size, bytes: [u8]) -> List<u8> {
+pub fn patched(image: [u8], address: Size, bytes: [u8]) -> List<u8> {
   concat([image[..address], bytes, image[address + bytes.size..]])
 }
 
@@ -23,11 +22,11 @@ fn patched(image: [u8], address: Size, bytes: [u8]) -> List<u8> {
 pub const trimmed_board = patched(board, 0x0d, [1])
 
 // The good image with a bit flipped in `gain`, which both `cal` and `body` cover.
-const hurt = patched(good, 0x13, [0x3f])
+pub const hurt = patched(good, 0x13, [0x3f])
 
 // What `check` says of that image.
-const body_is_bad = "body: bad, holds 0x507ccbaa but should be 0x8dea122f"
-const cal_is_bad = "cal: bad, holds 0xbd3b but should be 0x8a0b"
+pub const body_is_bad = "body: bad, holds 0x507ccbaa but should be 0x8dea122f"
+pub const cal_is_bad = "cal: bad, holds 0xbd3b but should be 0x8a0b"
 
 // Runs the scene on a machine that has the program, and the example layouts and images.
 pub fn with_examples(scene: fn()) {
@@ -105,27 +104,6 @@ test "the last --image counts" with scenarios {
   })
 }
 
-test "a checksum is shown in hex, and written like an unsigned number" with scenarios {
-  with_examples(() => {
-    expect on_image("good.bin", "fields").stdout.lines()[2..5] == [
-      "0x000a  id_sum   sum8 0x0000 0x0009             0x01",
-      "0x000b  trim     i8                             -3",
-      "0x000e  body     crc32le 0x0012 0x001f (wraps)  0x507ccbaa",
-    ]
-    expect on_image("good.bin", "write cal 65536")
-      == refused("cal takes a whole number from 0 to 65535")
-
-    result = on_image("good.bin", "write body 0\nn\nwrite cal 0\nread body")
-    expect result.stderr.starts_with("warning: writing 4 bytes at 0x000e runs past the end of page")
-    expect result.stdout.lines() == [
-      "nothing was written",
-      "wrote 2 bytes at 0x0016",
-      "  cal: 0xbd3b -> 0x0000",
-      "body = 0x507ccbaa",
-    ]
-  })
-}
-
 test "the shell doesn't start with a mistake in a checksum" with scenarios {
   (lines, message) = each(
     ("0x10 a crc8 5 4", "3: the first address, 5, is above the last, 4"),
@@ -137,218 +115,6 @@ test "the shell doesn't start with a mistake in a checksum" with scenarios {
   with_examples(() => {
     write_file("bad", "version 3\npage 16\n{lines}")
     expect run_command("bad") == CommandResult { exit_code: 2, stderr: "eeprom: bad:{message}\n" }
-  })
-}
-
-test "check judges the bytes as they stand, and stops a script unless all are ok" with scenarios {
-  with_examples(() => {
-    expect on_image("good.bin", "check")
-      == CommandResult { stdout: "id_sum: ok\nbody: ok\ncal: ok\n" }
-    expect on_image("good.bin", "poke 0x13 3f\ncheck\nsave out.bin") == CommandResult {
-      ..refused("not every checksum is ok"),
-      stdout: "wrote 1 byte at 0x0013\n  gain: 1.5 (0x3e00) -> 1.75 (0x3f00)\n"
-        + "id_sum: ok\n{body_is_bad}\n{cal_is_bad}\n",
-    }
-
-    expect read_file_bytes("out.bin") is none
-  })
-}
-
-test "an image with no checksums doesn't pass, and nor does an erased chip" with scenarios {
-  command = each("check", "seal")
-  with_examples(() => {
-    expect on_board(command) == refused("layout version 2 has no checksums")
-    expect on_image("blank.bin", command)
-      == refused("no layout was given for version 255, so there are no checksums")
-    expect run_command("v3", input: command) == refused("no image is loaded; use load FILE")
-  })
-}
-
-const hurt_warnings = "warning: {body_is_bad}\nwarning: {cal_is_bad}\n"
-
-test "a damaged image loads with a warning for each checksum, and no question" with scenarios {
-  with_examples(() => {
-    expect on_image("hurt.bin", "check\nsave out.bin") == CommandResult {
-      exit_code: 1,
-      stdout: "id_sum: ok\n{body_is_bad}\n{cal_is_bad}\n",
-      stderr: "{hurt_warnings}error: not every checksum is ok\n",
-    }
-
-    expect read_file_bytes("out.bin") is none
-    expect on_image("good.bin", "load hurt.bin\nload short_good.bin\nread body") == CommandResult {
-      stdout: "loaded hurt.bin (32 bytes): layout version 3, with 16-byte pages\n"
-        + "loaded short_good.bin (24 bytes): layout version 3, with 16-byte pages\nbody = 0x507ccbaa\n",
-      stderr: "{hurt_warnings}warning: body: past the image's end\n",
-    }
-  })
-}
-
-const id_sum_question = "warning: id_sum: bad, holds 0x01 but should be 0x00\nSave anyway? [y/N]\n"
-
-test "a bad checksum is only saved after a yes, which doesn't also overwrite a file"
-    with scenarios {
-  with_examples(() => {
-    write_file("other.bin", "theirs")
-    start = "write trim 1\nsave\nwrite serial SN-004218\nsave other.bin\n"
-    stopped = on_image("good.bin", "{start}\nsave other.bin\ny\ny")
-    expect stopped.exit_code == 1 and stopped.stderr == "{id_sum_question}{blank_error}"
-    expect on_image("good.bin", "{start}y\nn").stdout.ends_with("nothing was saved\n")
-    expect read_file_bytes("other.bin") == "theirs".bytes
-
-    write_file("good.bin", good)
-    result = on_image("good.bin", "{start}n\nsave other.bin\ny\ny")
-    expect result.exit_code == 0
-    expect result.stderr
-      == "{id_sum_question.repeat(2)}warning: other.bin already exists.\nOverwrite it? [y/N]\n"
-    expect result.stdout.ends_with("nothing was saved\nsaved other.bin (32 bytes)\n")
-    expect read_file_bytes("other.bin") == patched(good, 0x09, [0x38, 0x01, 0x01])
-  })
-}
-
-test "every save of a damaged or short image asks, even with no changes" with scenarios {
-  (name, warnings) =
-    each(("hurt.bin", hurt_warnings), ("short_good.bin", "warning: body: past the image's end\n"))
-  with_examples(() => {
-    result = on_image(name, "save out.bin\ny\nsave\ny")
-    expect result.exit_code == 0
-    expect result.stderr == warnings + "{warnings}Save anyway? [y/N]\n".repeat(2)
-    expect read_file_bytes("out.bin") == read_file_bytes(name)
-  })
-}
-
-test "a patch is sealed from the inside out, and saved without a question" with scenarios {
-  with_examples(() => {
-    result = on_image("good.bin", "write gain 2\nread cal\nseal\ncheck\nseal\nsave out.bin")
-    expect result.exit_code == 0 and result.stderr == ""
-    expect result.stdout.lines() == [
-      "wrote 2 bytes at 0x0012",
-      "  gain: 1.5 (0x3e00) -> 2 (0x4000)",
-      "cal = 0xbd3b",
-      "sealed body: 0x507ccbaa -> 0x2f45b867",
-      "sealed cal: 0xbd3b -> 0x7e32",
-      "id_sum: ok",
-      "body: ok",
-      "cal: ok",
-      "nothing to seal",
-      "saved out.bin (32 bytes)",
-    ]
-    expect read_file_bytes("out.bin")
-      == patched(good, 0x0e, [0x67, 0xb8, 0x45, 0x2f, 0x00, 0x40, 0x00, 0xb4, 0x7e, 0x32])
-  })
-}
-
-test "each type of checksum is sealed in its own byte order, at any page size" with scenarios {
-  page = each(16, 1, 3)
-  with_examples(() => {
-    places = [
-      "0x0a a sum8", "0x0b b crc8", "0x0c c crc16le", "0x0e d crc16be", "0x10 e crc32le",
-      "0x14 f crc32be",
-    ]
-    write_file("v4", "version 4\npage {page}\n{places.join(" 1 9\n")} 1 9")
-    write_file("image", "\u{4}123456789" + "\0".repeat(14))
-    expect run_command("v4 -i image", input: "seal\ny\nsave").exit_code == 0
-    expect read_file_bytes("image").map(bytes => codec.hex(bytes))
-      == "04313233343536373839" + "23f4b12929b12639f4cbcbf43926"
-  })
-}
-
-const seal_question =
-  "warning: this image's checksums weren't all ok when it was loaded.\n" + "Seal anyway? [y/N]\n"
-
-test "damage is only sealed after a yes, and then the shell doesn't ask again" with scenarios {
-  with_examples(() => {
-    result = on_image("hurt.bin", "seal\nn\nseal\ny\nwrite gain 1.5\nseal\nsave out.bin")
-    expect result.exit_code == 0 and result.stderr == hurt_warnings + seal_question.repeat(2)
-    expect result.stdout.lines()[..3] == [
-      "nothing was written",
-      "sealed body: 0x507ccbaa -> 0x29f44bbc",
-      "sealed cal: 0xbd3b -> 0x8a0b",
-    ]
-    expect read_file_bytes("out.bin") == good
-
-    expect on_image("hurt.bin", "seal\n\nsave")
-      == CommandResult { exit_code: 1, stderr: "{hurt_warnings}{seal_question}{blank_error}" }
-    expect on_image("hurt.bin", "seal\ny").stderr
-      .ends_with("has unsaved changes; end with save or quit\n")
-    expect read_file_bytes("hurt.bin") == hurt
-  })
-}
-
-test "only a yes or a sound image ends the question about damage" with scenarios {
-  (name, script, asks) = each(
-    ("hurt.bin", "save out.bin\ny", true),
-    ("hurt.bin", "write gain 1.5\nseal\nsave", true),
-    ("hurt.bin", "write version 2\nsave\nwrite version 3", true),
-    ("hurt.bin", "write cal 0\nload good.bin\nn", true),
-    ("hurt.bin", "seal\ny\nload hurt.bin\ny", true),
-    ("good.bin", "load hurt.bin", true),
-    ("hurt.bin", "load good.bin", false),
-    ("hurt.bin", "seal\ny\nsave\nload hurt.bin", false),
-    ("board.bin", "write version 3", false),
-  )
-  with_examples(() => {
-    result =
-      on_image(name, "{script}\nwrite offset 1\nseal\n{if asks { "y\n" } else { "" }}check\nsave")
-
-    // A question that isn't expected would get `check` for its answer, and a stray y is no command.
-    expect result.exit_code == 0
-  })
-}
-
-test "at a terminal, a checksum that was spoiled on purpose is sealed without a question"
-    with scenarios {
-  with_examples(() => {
-    process = start_command("v3 -i good.bin", has_terminal: true)
-    press(process, "write cal 65536\r", "from 0 to 65535\neeprom>")
-    press(process, "write body 0\r", "Write anyway? [y/N]")
-    press(process, "n\r", "nothing was written\neeprom>")
-    press(process, "write cal 0\r", "  cal: 0xbd3b -> 0x0000\neeprom>")
-    press(process, "ch\t\r", "should be 0xbd3b\nerror: not every checksum is ok\neeprom>")
-    expect screen(process).contains("id_sum: ok\nbody: bad, holds 0x507ccbaa but should be 0x")
-    press(process, "se\t\r", "eeprom> seal\nsealed cal: 0x0000 -> 0xbd3b\neeprom>")
-    press(process, "write version 9\r", "the only field is ver\nsion\neeprom>")  // At 80 columns.
-    for command in ["check", "seal"] {
-      press(
-        process,
-        "{command}\r",
-        "{command}\nerror: no layout was given for version 9, so there are no checksums\neeprom>",
-      )
-    }
-  })
-}
-
-test "at a terminal, a seal is refused if the image cuts off a checksum" with scenarios {
-  with_examples(() => {
-    process = start_command("v3 -i short_good.bin", has_terminal: true)
-    press(process, "", "16-byte pages\nwarning: body: past the image's end\neeprom>")
-    press(
-      process,
-      "check\r",
-      "id_sum: ok\nbody: past the image's end\ncal: ok\nerror: not every checksum is ok\neeprom>",
-    )
-    press(process, "read body\r", "body = 0x507ccbaa\neeprom>")
-    press(process, "write gain 2\r", "2 (0x4000)\neeprom>")
-    press(
-      process,
-      "seal\r",
-      "seal\nerror: body runs past the end of the image, which has 24 bytes\neeprom>",
-    )
-    press(process, "read cal\r", "cal = 0xbd3b\neeprom>")
-  })
-}
-
-test "mending a damaged version doesn't let a seal hide the rest of the damage" with scenarios {
-  (image, asks) = each(
-    (patched(hurt, 0, [0x83]), true),
-    (List.filled(32, u8(0xff)), true),
-    (patched(good, 0, [0x83]), false),
-  )
-  with_examples(() => {
-    write_file("returned", image)
-    answers = if asks { "n\nseal\ny\n" } else { "" }
-    script = "write version 3\nwrite offset 1\nseal\n{answers}write gain 2\nseal\ncheck\nsave"
-    result = on_image("returned", script)
-    expect result.exit_code == 0 and result.stderr == seal_question.repeat(if asks { 2 } else { 0 })
   })
 }
 
@@ -483,58 +249,5 @@ test "a script stops at a copy of a checksum, or of a field that's missing or cu
     write_file("v2", "version 2\npage 16\n1 cal u16be")
     expect on_board("copy cal good.bin")
       == refused("cal is a whole number here, but a checksum in good.bin")
-  })
-}
-
-const source_warnings = "warning: hurt.bin: {body_is_bad}\nwarning: hurt.bin: {cal_is_bad}\n"
-const copied_warning = "warning: a value was copied from an image whose checksums weren't all ok.\n"
-const copied_question = "{copied_warning}Seal anyway? [y/N]\n"
-
-test "damage that's copied from another image is only sealed after a warning and a yes"
-    with scenarios {
-  with_examples(() => {
-    expect on_image("good.bin", "copy gain hurt.bin\nseal\nsave") == CommandResult {
-      exit_code: 1,
-      stdout: "wrote 2 bytes at 0x0012\n  gain: 1.5 (0x3e00) -> 1.75 (0x3f00)\n",
-      stderr: "{source_warnings}{copied_question}error: expected y or n, but got 'save'\n",
-    }
-
-    expect read_file_bytes("good.bin") == good
-
-    result = on_image("good.bin", "copy gain hurt.bin\nseal\nn\nseal\ny\nwrite gain 1.5\nseal")
-    expect result.exit_code == 0 and result.stderr == source_warnings + copied_question.repeat(2)
-  })
-}
-
-test "one question covers the damage that was loaded and the damage that was copied"
-    with scenarios {
-  with_examples(() => {
-    result = on_image("hurt.bin", "copy gain hurt.bin\nseal\ny\nwrite gain 2\nseal\nsave")
-    expect result.exit_code == 0
-    expect result.stderr
-      == hurt_warnings + source_warnings + seal_question.replace("Seal", "{copied_warning}Seal")
-  })
-}
-
-test "a seal only asks about a copy that was made, of a value that a bad checksum covers"
-    with scenarios {
-  (name, script, asks) = each(
-    ("good.bin", "copy gain short_good.bin", true),
-    ("good.bin", "copy gain hurt.bin\nsave out.bin\ny", true),
-    ("good.bin", "copy gain hurt.bin\ncopy trim good.bin", true),
-    ("good.bin", "copy gain hurt.bin\nload good.bin\nn", true),
-    ("hurt.bin", "seal\ny\ncopy gain hurt.bin", true),
-    ("board.bin", "copy offset hurt.bin\nwrite version 3", true),
-    ("across", "copy gain hurt.bin\ny\nwrite version 3", true),
-    ("across", "copy gain hurt.bin\nn\nwrite version 3", false),
-    ("good.bin", "copy serial hurt.bin\ncopy trim hurt.bin", false),
-    ("good.bin", "copy gain hurt.bin\nload good.bin\ny", false),
-  )
-  with_examples(() => {
-    write_file("v1", "version 1\npage 16\n0x1f gain f16le")
-    write_file("across", concat([[1], List.filled(39, u8(0))]))
-    result =
-      on_image(name, "{script}\nwrite offset 1\nseal\n{if asks { "y\n" } else { "" }}check\nsave")
-    expect result.exit_code == 0 and result.stderr.ends_with(copied_question) == asks
   })
 }
