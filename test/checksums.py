@@ -1,11 +1,11 @@
 #!/usr/bin/env python3
 """Checks and seals large images with the built program, $PROGRAM, against Python's own CRCs."""
 import binascii
-import os
 import random
-import subprocess
 import zlib
 from pathlib import Path
+
+from driver import run_script
 
 rng = random.Random(1)
 
@@ -13,10 +13,7 @@ rng = random.Random(1)
 def run(lines, image, script):
     Path("layout").write_text("version 1\npage 16\n" + "\n".join(lines))
     Path("image").write_bytes(image)
-    return subprocess.run(
-        [os.environ["PROGRAM"], "layout", "--image", "image"],
-        input=script, capture_output=True, text=True, timeout=120,
-    )
+    return run_script(["layout", "--image", "image"], script, timeout=120)
 
 
 def expect_sealed(lines, image, expected):

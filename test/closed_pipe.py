@@ -4,13 +4,12 @@ import itertools
 import os
 import select
 import signal
-import subprocess
 from pathlib import Path
 
-from driver import Terminal
+from driver import EXAMPLES, Terminal, run_script
 
-EXAMPLES = Path(__file__).resolve().parent.parent / "examples"
-ARGUMENTS = [str(EXAMPLES / "v2.layout"), "-i", "board.bin"]
+LAYOUT = str(EXAMPLES / "v2.layout")
+ARGUMENTS = [LAYOUT, "-i", "board.bin"]
 BOARD = (EXAMPLES / "board.bin").read_bytes()
 
 
@@ -87,10 +86,6 @@ for stream, line in [("stdout", "read gain"), ("stderr", "write cycles 88\ny")]:
     for restore_signals in [True, False]:
         reading, writing = os.pipe()
         os.close(reading)
-        result = subprocess.run(
-            [os.environ["PROGRAM"], ARGUMENTS[0]],
-            input=f"load board.bin\n{line}\nsave new.bin\n".encode(),
-            restore_signals=restore_signals, timeout=60,
-            **{"stdout": subprocess.DEVNULL, stream: writing},
-        )
+        script = f"load board.bin\n{line}\nsave new.bin\n"
+        result = run_script([LAYOUT], script, restore_signals=restore_signals, **{stream: writing})
         assert result.returncode != 0 and not Path("new.bin").exists()

@@ -1,4 +1,4 @@
-"""Runs the built program, $PROGRAM, at a real terminal, for the scripts beside this file."""
+"""Runs the built program, $PROGRAM, on a script or at a real terminal, for the tests beside this."""
 import os
 import pty
 import select
@@ -6,6 +6,18 @@ import signal
 import subprocess
 import time
 from pathlib import Path
+
+EXAMPLES = Path(__file__).resolve().parent.parent / "examples"
+
+
+def run_script(arguments, script=None, timeout=60, **options):
+    """Pipes the script in, and captures both outputs as text.
+
+    The `options` are for `subprocess.run`, and may send any of the three streams elsewhere.
+    """
+    options = {"stdout": subprocess.PIPE, "stderr": subprocess.PIPE, **options}
+    command = [os.environ["PROGRAM"], *arguments]
+    return subprocess.run(command, input=script, text=True, timeout=timeout, **options)
 
 
 class Terminal:

@@ -1,10 +1,11 @@
 #!/usr/bin/env python3
 """Runs each command of the built program, $PROGRAM, on a 4 Mbit image that's full of fields."""
-import os
 import random
 import struct
 import subprocess
 from pathlib import Path
+
+from driver import run_script
 
 SIZE = 512 * 1024
 PAGE = 256
@@ -42,10 +43,7 @@ everything = rng.randbytes(SIZE)
 write(f"poke 1000 {everything.hex()}", 1000, everything)
 script += ["save", "load image", "read h999"]
 
-result = subprocess.run(
-    [os.environ["PROGRAM"], "layout", "--image", "image"],
-    input="\n".join(script), capture_output=True, text=True, timeout=120,
-)
+result = run_script(["layout", "--image", "image"], "\n".join(script), timeout=120)
 assert result.returncode == 0, result.stderr[-500:]
 assert Path("image").read_bytes() == memory
 assert result.stdout.count(" f16le ") == len(addresses)
@@ -55,10 +53,12 @@ assert result.stdout.endswith(f"(0x{memory[1000]:02x}{memory[999]:02x})\n")
 largest = b"\x01" + bytes(64 * 1024 * 1024 - 1)
 for image, exit_code in [(largest, 0), (largest + b"\0", 2)]:
     Path("source").write_bytes(image)
-    result = subprocess.run(
-        ["bash", "-c", '"$PROGRAM" layout --image <(cat source)'],
-        input="save copy\nload copy\nwrite h1 1\nsave", capture_output=True, text=True, timeout=120,
-    )
+    with subprocess.Popen(["cat", "source"], stdout=subprocess.PIPE) as cat:
+        pipe = cat.stdout.fileno()
+        result = run_script(
+            ["layout", "--image", f"/dev/fd/{pipe}"], "save copy\nload copy\nwrite h1 1\nsave",
+            timeout=120, pass_fds=[pipe],
+        )
     assert result.returncode == exit_code, result.stderr
 assert Path("copy").read_bytes() == b"\x01\x00\x3c" + largest[3:]
 
@@ -69,9 +69,6 @@ Path("wide2").write_text(f"version 2\npage {len(largest)}\n2 all text {len(text)
 Path("image").write_bytes(largest)
 for extra, exit_code in [(b"\0", 1), (b"", 0)]:
     Path("source").write_bytes(b"\x02\0" + text + extra)
-    result = subprocess.run(
-        [os.environ["PROGRAM"], "wide1", "wide2", "--image", "image"],
-        input=b"copy all source\nsave", capture_output=True, timeout=120,
-    )
+    result = run_script(["wide1", "wide2", "--image", "image"], "copy all source\nsave", timeout=120)
     assert result.returncode == exit_code, result.stderr
 assert Path("image").read_bytes() == b"\x01" + text + b"\0"

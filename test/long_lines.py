@@ -3,11 +3,10 @@
 import itertools
 import os
 import random
-import subprocess
 import time
 from pathlib import Path
 
-from driver import Terminal
+from driver import Terminal, run_script
 
 ARGUMENTS = ["layout", "-i", "image"]
 SIZE = 128 * 1024
@@ -59,11 +58,8 @@ expect_note(terminal, "y" * 4400)
 leave(terminal)
 
 Path("image").write_bytes(image_with(""))
-result = subprocess.run(
-    [os.environ["PROGRAM"], *ARGUMENTS],
-    input=f"write note {'y' * 4400}\nsave\nwrite note {'z' * 5000}\nsave\n",
-    capture_output=True, text=True, timeout=60,
-)
+script = f"write note {'y' * 4400}\nsave\nwrite note {'z' * 5000}\nsave\n"
+result = run_script(ARGUMENTS, script)
 assert result.returncode == 1 and "note takes at most 4,500 bytes" in result.stderr
 assert Path("image").read_bytes() == image_with("y" * 4400)
 

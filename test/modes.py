@@ -1,11 +1,12 @@
 #!/usr/bin/env python3
 """Looks at the modes of the files that the built program, $PROGRAM, saves."""
-import os
 import stat
-import subprocess
 from pathlib import Path
 
-EXAMPLES = Path(__file__).resolve().parent.parent / "examples"
+from driver import EXAMPLES, run_script
+
+ARGUMENTS = [EXAMPLES / "v2.layout", "-i", "board.bin"]
+SCRIPT = "write gain 2\nsave\nsave private.bin\ny\nsave open.bin\ny\nsave new.bin\nsave link\n"
 
 for umask, new_mode in [(0o022, 0o644), (0o002, 0o664), (0o077, 0o600), (0, 0o666)]:
     folder = Path(f"{umask:03o}")
@@ -16,11 +17,7 @@ for umask, new_mode in [(0o022, 0o644), (0o002, 0o664), (0o077, 0o600), (0, 0o66
         (folder / name).chmod(mode)
     (folder / "link").symlink_to("linked.bin")
 
-    subprocess.run(
-        [os.environ["PROGRAM"], EXAMPLES / "v2.layout", "-i", "board.bin"],
-        input=b"write gain 2\nsave\nsave private.bin\ny\nsave open.bin\ny\nsave new.bin\nsave link\n",
-        cwd=folder, umask=umask, capture_output=True, check=True, timeout=60,
-    )
+    run_script(ARGUMENTS, SCRIPT, cwd=folder, umask=umask, check=True)
     for name, mode in {**old_modes, "new.bin": new_mode, "linked.bin": new_mode}.items():
         found = stat.S_IMODE((folder / name).stat().st_mode)
         assert found == mode, f"{name} has mode {found:04o} under a umask of {umask:03o}"

@@ -1,9 +1,9 @@
 #!/usr/bin/env python3
 """Times scripts that go through a whole calibration table, with the built program, $PROGRAM."""
-import os
 import resource
-import subprocess
 from pathlib import Path
+
+from driver import run_script
 
 
 def run(count, page, script):
@@ -14,9 +14,8 @@ def run(count, page, script):
     Path("script").write_text("".join(f"{line}\n" for line in script) + "save\n")
     before = resource.getrusage(resource.RUSAGE_CHILDREN)
     with open("script") as commands, open("output", "w") as output:
-        subprocess.run(
-            [os.environ["PROGRAM"], "layout", "-i", "image"],
-            stdin=commands, stdout=output, check=True, timeout=120,
+        run_script(
+            ["layout", "-i", "image"], stdin=commands, stdout=output, check=True, timeout=120,
         )
     after = resource.getrusage(resource.RUSAGE_CHILDREN)
     seconds = after.ru_utime + after.ru_stime - before.ru_utime - before.ru_stime
@@ -31,10 +30,6 @@ def fill(count, page):
     return seconds
 
 
-seconds = fill(65_000, 256)
-assert seconds < 10, f"65,000 writes took {seconds:.1f} s"
-
-
 def read(count, page):
     printed, seconds = run(count, page, [f"read f{i}" for i in range(count)])
     assert printed == [f"f{i} = 0 (0x0000)" for i in range(count)]
@@ -46,6 +41,10 @@ def poke(count, page):
     assert printed[1::2] == [f"  f{i}: 0 (0x0000) -> 1.5 (0x3e00)" for i in range(count)]
     return seconds
 
+
+# A large table is filled in seconds.
+seconds = fill(65_000, 256)
+assert seconds < 10, f"65,000 writes took {seconds:.1f} s"
 
 # A command on one field takes no longer for the size of the layout, the image or the page. So 16
 # times the table takes about 16 times as long, and not 256 times.

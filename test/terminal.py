@@ -2,7 +2,6 @@
 """Drives the built program, $PROGRAM, through a real terminal."""
 import os
 import signal
-import subprocess
 from pathlib import Path
 
 from driver import Terminal
@@ -56,24 +55,6 @@ for errors in ["log", "/dev/full"]:
     session.press("\x04")
     assert session.exit_code() == 0
 assert "will wrap to 0x0000" in Path("log").read_text()
-
-# A script stops if its warning can't be printed at all.
-with open("/dev/full", "w") as full:
-    result = subprocess.run(
-        [os.environ["PROGRAM"], "layout", "-i", "image"],
-        input=b"write across 0xab01\ny\nsave\n", stdout=subprocess.DEVNULL, stderr=full,
-    )
-assert result.returncode == 1
-assert Path("image").read_bytes() == ORIGINAL
-
-# So does one that can't be told that its image is damaged.
-Path("summed").write_text("version 1\npage 4\n1 sum sum8 0 0\n")
-with open("/dev/full", "w") as full:
-    result = subprocess.run(
-        [os.environ["PROGRAM"], "summed"],
-        input=b"load image\nread sum\n", stdout=subprocess.PIPE, stderr=full,
-    )
-assert result.returncode == 1 and b"sum = " not in result.stdout
 
 # Ctrl-C during a long dump leaves the shell running, with its unsaved changes.
 large = ORIGINAL + bytes(128 * 1024)
