@@ -49,8 +49,7 @@ assert exit_code not in [0, None]
 terminal = start_logged("tee", "-i")
 terminal.press("", "eeprom> ")
 terminal.press("write trim 5\rsave\r", "saved board.bin (64 bytes)", "eeprom> ")
-terminal.press("quit\r")
-assert terminal.exit_code() == 0
+terminal.quit()
 assert Path("board.bin").read_bytes() == BOARD[:0x0D] + b"\x05\xff\xff\x00\x40" + BOARD[0x12:]
 
 # Whichever pipe is closed, and whatever came before, a command whose output is lost is the last.

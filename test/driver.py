@@ -72,3 +72,18 @@ class Terminal:
             if pid:
                 return os.waitstatus_to_exitcode(status)
             time.sleep(0.01)
+
+    def quit(self):
+        """Leaves the shell, which has to end cleanly and without a question."""
+        self.press("quit\r")
+        assert self.exit_code() == 0
+
+
+def start_on(image, **options):
+    """Writes the file `image`, opens it at a Terminal under the file `layout`, and waits for the
+    prompt. The `options` are the Terminal's.
+    """
+    Path("image").write_bytes(image)
+    terminal = Terminal(["layout", "-i", "image"], **options)
+    terminal.press("", "eeprom> ")
+    return terminal

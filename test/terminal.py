@@ -4,37 +4,26 @@ import os
 import signal
 from pathlib import Path
 
-from driver import Terminal
+from driver import start_on
 
 Path("layout").write_text("version 1\npage 4\n1 first u8\n3 across u16be\n")
 ORIGINAL = bytes([1, 0, 0, 0, 0, 0, 0, 0])
 
-
-class Session(Terminal):
-    def __init__(self, errors=None, term="xterm"):
-        """Standard error goes to the file `errors`, if there is one."""
-        Path("image").write_bytes(ORIGINAL)
-        outputs = {2: os.open(errors, os.O_WRONLY | os.O_CREAT)} if errors else {}
-        super().__init__(["layout", "-i", "image"], term, outputs)
-        self.press("", "eeprom> ")
-
-
 signal.alarm(120)
 
 # Names complete, and a write wraps after a yes.
-session = Session()
+session = start_on(ORIGINAL)
 session.press("write acr\t 0xab01\r", "will wrap to 0x0000", "Write anyway?")
 session.press("y\r", "wrapping", "eeprom> ")
 session.press("save\r", "saved image", "eeprom> ")
-session.press("quit\r")
-assert session.exit_code() == 0
+session.quit()
 assert Path("image").read_bytes() == bytes([1, 0, 0, 0xAB, 0, 0, 0, 0])
 
 # A pipe, a device or a huge file is refused at once, so the changes can still be saved elsewhere.
 os.mkfifo("pipe")
 with open("huge", "wb") as huge:
     huge.truncate(1024**3)  # This takes no room on the disk.
-session = Session()
+session = start_on(ORIGINAL)
 session.press("write first 5\r", "first: 0 -> 5", "eeprom> ")
 for name in ["huge", "pipe", "/dev/null", "/dev/zero", "/dev/tty"]:
     session.press(f"save {name}\r", f"can't save {name}: ", "eeprom> ")
@@ -42,13 +31,12 @@ for name in ["huge", "pipe", "/dev/null", "/dev/zero", "/dev/tty"]:
     session.press(f"load {name}\r", "Discard them?")
     session.press("y\r", f"can't load {name}: ", "eeprom> ")
 session.press("save\r", "saved image", "eeprom> ")
-session.press("quit\r")
-assert session.exit_code() == 0
+session.quit()
 assert Path("image").read_bytes() == bytes([1, 5, 0, 0, 0, 0, 0, 0])
 
 # With standard error redirected, the warnings are still on the terminal that the user answers at.
 for errors in ["log", "/dev/full"]:
-    session = Session(errors)
+    session = start_on(ORIGINAL, outputs={2: os.open(errors, os.O_WRONLY | os.O_CREAT)})
     session.press("write across 0xab01\r", "will wrap to 0x0000", "Write anyway?")
     session.press("y\r", "wrapping", "eeprom> ")
     session.press("\x04", "has unsaved changes", "eeprom> ")
@@ -60,27 +48,25 @@ assert "will wrap to 0x0000" in Path("log").read_text()
 large = ORIGINAL + bytes(128 * 1024)
 for term in ["xterm", "dumb"]:
     Path("large").write_bytes(large)
-    session = Session(term=term)
+    session = start_on(ORIGINAL, term=term)
     session.press("load large\r", "loaded large", "eeprom> ")
     session.press("write first 5\r", "first: 0 -> 5", "eeprom> ")
     session.press("dump\r", "0x0010  00")
     session.press("\x03", "eeprom> ")
     session.press("save\r", "saved large", "eeprom> ")
-    session.press("quit\r")
-    assert session.exit_code() == 0
+    session.quit()
     assert Path("large").read_bytes() == bytes([1, 5]) + large[2:]
 
 # So does holding it down, while one prompt closes and the next opens.
-session = Session()
+session = start_on(ORIGINAL)
 session.press("write first 5\r", "first: 0 -> 5", "eeprom> ")
 for _ in range(500):
     session.press("\x03", "^C")
 session.press("save\r", "saved image", "eeprom> ")
-session.press("quit\r")
-assert session.exit_code() == 0
+session.quit()
 
 # A terminal that closes during a question ends the shell, which saves nothing.
-session = Session()
+session = start_on(ORIGINAL)
 session.press("write first 5\r", "first: 0 -> 5", "eeprom> ")
 session.press("write across 1\r", "Write anyway?")
 os.close(session.terminal)
