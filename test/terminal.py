@@ -4,7 +4,7 @@ import os
 import signal
 from pathlib import Path
 
-from driver import start_on
+from driver import EXAMPLES, Terminal, start_on
 
 Path("layout").write_text("version 1\npage 4\n1 first u8\n3 across u16be\n")
 ORIGINAL = bytes([1, 0, 0, 0, 0, 0, 0, 0])
@@ -43,6 +43,14 @@ for errors in ["log", "/dev/full"]:
     session.press("\x04")
     assert session.exit_code() == 0
 assert "will wrap to 0x0000" in Path("log").read_text()
+
+# At a dumb terminal, Ctrl-D is no answer to a question. The shell stays open, with nothing written.
+Path("board.bin").write_bytes((EXAMPLES / "board.bin").read_bytes())
+session = Terminal([EXAMPLES / "v2.layout", "-i", "board.bin"], "dumb")
+session.press("write cycles 88\r", "Write anyway?")
+session.press("\x04", "error: the input ended before an answer", "eeprom> ")
+session.press("read cycles\r", "cycles = 87 (0x57)", "eeprom> ")
+session.quit()
 
 # Ctrl-C during a long dump leaves the shell running, with its unsaved changes.
 large = ORIGINAL + bytes(128 * 1024)

@@ -137,3 +137,10 @@ test "a script stops at a copy of a checksum, or of a field that's missing or cu
       == refused("cal is a whole number here, but a checksum in good.bin")
   })
 }
+
+test "a copy looks for its field before it reads the file, which can't be a folder" with scenarios {
+  with_examples(() => {
+    expect on_board("copy nope missing.bin") == refused("there's no field 'nope' under version 2")
+    expect on_board("copy gain .") == refused("can't load .: it's a folder")
+  })
+}

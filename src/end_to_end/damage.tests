@@ -1,5 +1,5 @@
 // The warnings and questions about checksums that aren't ok, at a load, a save, a copy or a seal.
-import server/scenarios { CommandResult, read_file_bytes, write_file }
+import server/scenarios { CommandResult, read_file_bytes, run_command, write_file }
 import ../main {
   blank_error, body_is_bad, cal_is_bad, good, hurt, on_image, patched, with_examples,
 }
@@ -164,5 +164,32 @@ test "a seal only asks about a copy that was made, of a value that a bad checksu
     result =
       on_image(name, "{script}\nwrite offset 1\nseal\n{if asks { "y\n" } else { "" }}check\nsave")
     expect result.exit_code == 0 and result.stderr.ends_with(copied_question) == asks
+  })
+}
+
+test "a damaged value that doesn't fit is refused, with no warning" with scenarios {
+  with_examples(() => {
+    write_file("v6", "version 6\npage 16\n2 serial text 4")
+    write_file("image", concat([[6], List.filled(15, u8(0))]))
+    write_file("badid.bin", patched(good, 0x0a, [0]))
+    result = run_command("v3 v6 -i image", input: "copy serial badid.bin")
+    message = `serial takes at most 4 bytes of text, bare or in quotes with \", \\ and \xNN`
+    expect result.exit_code == 1 and result.stderr == "error: {message}\n"
+  })
+}
+
+// Under version 3, the image came with nothing wrong but its version. Under 5, it came damaged.
+test "a yes only counts for the damage that its warning named" with scenarios {
+  with_examples(() => {
+    write_file("v5", "version 5\npage 16\n0x0a id_sum sum8 0x00 0x09")
+    write_file("lost.bin", patched(good, 0, [0x83]))
+    script = "write version 3\ncopy gain hurt.bin\nseal\ny\n"
+      + "write version 5\nseal\ny\n"
+      + "write version 3\nseal\nsave out.bin"
+    result = run_command("v3 v5 -i lost.bin", input: script)
+    expect result.exit_code == 0
+    expect result.stderr == source_warnings + copied_question + seal_question
+    expect read_file_bytes("out.bin")
+      == patched(patched(hurt, 0x0e, [0xbc, 0x4b, 0xf4, 0x29]), 0x16, [0x8a, 0x0b])
   })
 }

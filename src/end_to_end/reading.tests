@@ -25,6 +25,17 @@ test "fields are read by the image's own layout version" with scenarios {
   })
 }
 
+test "the case of a field's name matters" with scenarios {
+  with_examples(() => {
+    write_file("v4", "version 4\npage 8\n1 gain u8\n2 Gain u8")
+    write_file("image", [4, 1, 2])
+    expect run_command("v4 -i image", input: "read gain\nread Gain\nread GAIN") == CommandResult {
+      ..refused("there's no field 'GAIN' under version 4"),
+      stdout: "loaded image (3 bytes): layout version 4, with 8-byte pages\ngain = 1\nGain = 2\n",
+    }
+  })
+}
+
 test "what there is of a short or a blank image can be read" with scenarios {
   with_examples(() => {
     expect on_board("load short_board.bin\nread gain\nread offset") == CommandResult {
@@ -56,7 +67,22 @@ test "dump shows the image, or a part of it" with scenarios {
 
 test "help lists the commands, with no image loaded" with scenarios {
   with_examples(() => {
-    lines = run_command("v1", input: "help").stdout.lines().map(line => "{line.cut(' ').0}")
-    expect lines.join(" ") == "load fields read write copy dump poke check seal save help quit"
+    expect run_command("v1", input: "help") == CommandResult {
+      stdout: """
+        load FILE               load an image
+        fields                  list every field, with its place and its value
+        read FIELD              show a field's value
+        write FIELD VALUE       set a field
+        copy FIELD FILE         set a field to the value that it has in another image
+        dump [ADDRESS COUNT]    show bytes in hex, or the whole image
+        poke ADDRESS BYTES      write hex bytes at an address
+        check                   say whether each checksum is ok
+        seal                    set every checksum to its right value
+        save [FILE]             save the image, to its own file or another
+        help                    show this list
+        quit                    leave the shell
+
+        """,
+    }
   })
 }
