@@ -8,9 +8,15 @@ import ./commands { Command }
 import ./images { Destination, Image, Memory }
 import ./layouts { Field }
 import ./notation
-import ./pages { Write }
+import ./pages { PageSize, Write }
 import ./sealing { Arrival }
 import ./values { Value }
+
+// The page size that a write to a field is made at. Without a layout the real one is unknown, but
+// then the only field is the version's one byte, which lands in the same place at any size.
+spec fn field_page_size(catalog: Catalog, memory: Memory) -> PageSize {
+  catalog.by_version.get(memory[0])?.page_size else 1
+}
 
 // Whether the write is made at the page size that the layout for the image's first byte gives.
 // With no such layout, it has to be of one byte, which lands in the same place at any size.
@@ -38,49 +44,51 @@ pub spec fn reading(name: Str, catalog: Catalog, memory: Memory) -> Value? {
 
 // The write that a command asks for. It's none for other commands, and for one to be refused.
 pub spec fn requested_write(command: Command, catalog: Catalog, memory: Memory) -> Write? {
-  page_size = catalog.by_version.get(memory[0])?.page_size
   match command {
     :write(name, text) => {
       field = try field_named(name, catalog, memory)
       parsed = try notation.parse(field.kind, text)
-      access.field_write(memory, field, parsed.value, page_size else 1)
+      access.field_write(memory, field, parsed.value, field_page_size(catalog, memory))
     }
     :poke(address, bytes) => {
-      write = Write { address, bytes, page_size: try page_size }
+      write = Write { address, bytes, page_size: try catalog.by_version.get(memory[0])?.page_size }
       if write.fits(memory.size) { write } else { none }
     }
     else => none
   }
 }
 
-// Whether every field but this one, in the layout that `was` has, reads in `now` as it did.
-pub spec fn leaves_others(field: Field, catalog: Catalog, was: Memory, now: Memory) -> Bool {
-  layout = catalog.by_version.get(was[0]) else return true
-  every other in layout.fields {
-    other == field or access.read_field(now, other) == access.read_field(was, other)
-  }
-}
-
-// Whether a write to the field, unless it crosses a page boundary, has left it holding the value
-// and the other fields as they were.
-pub spec fn is_set(field: Field, value: Value, catalog: Catalog, was: Memory, now: Memory) -> Bool {
-  page_size = catalog.by_version.get(was[0])?.page_size else 1
+// Whether the field's first byte and its last are in different pages, so that a write to it wraps.
+spec fn lies_across_pages(field: Field, catalog: Catalog, memory: Memory) -> Bool {
+  page_size = field_page_size(catalog, memory)
   field.address / page_size != (field.end() - 1) / page_size
-    or (access.read_field(now, field) == value
-      and leaves_others(field, catalog, was, now)
-      and (field == layouts.version_field or now[0] == was[0]))
 }
 
-// Whether `write NAME TEXT`, unless it's refused or crosses a page boundary, has left the name
-// reading as that value and the other fields as they were. Only the version switches the layout.
+// Whether every field but this one, in the layout that `was` has, reads in `now` as it did. Only
+// the version's own field may switch that layout.
+spec fn leaves_others(field: Field, catalog: Catalog, was: Memory, now: Memory) -> Bool {
+  (field == layouts.version_field or now[0] == was[0])
+    and if catalog.by_version.get(was[0]) is some(layout) {
+      every other in layout.fields {
+        other == field or access.read_field(now, other) == access.read_field(was, other)
+      }
+    }
+}
+
+// Whether a write to the field, unless it wraps, has left it holding the value and the other fields
+// as they were.
+pub spec fn is_set(field: Field, value: Value, catalog: Catalog, was: Memory, now: Memory) -> Bool {
+  lies_across_pages(field, catalog, was)
+    or (access.read_field(now, field) == value and leaves_others(field, catalog, was, now))
+}
+
+// Whether `write NAME TEXT`, unless it's refused or wraps, has left the name reading as that value
+// and the other fields as they were.
 pub spec fn reads_back(name: Str, text: Str, catalog: Catalog, was: Memory, now: Memory) -> Bool {
   field = field_named(name, catalog, was) else return true
   parsed = notation.parse(field.kind, text) else return true
-  page_size = catalog.by_version.get(was[0])?.page_size else 1
-  field.address / page_size != (field.end() - 1) / page_size
-    or (reading(name, catalog, now) == parsed.value
-      and leaves_others(field, catalog, was, now)
-      and (field == layouts.version_field or now[0] == was[0]))
+  lies_across_pages(field, catalog, was)
+    or (reading(name, catalog, now) == parsed.value and leaves_others(field, catalog, was, now))
 }
 
 // The field that a copy of this name may set.
@@ -93,11 +101,11 @@ pub spec fn copy_target(name: Str, catalog: Catalog, memory: Memory) -> Field? {
 pub spec fn requested_copy(name: Str, catalog: Catalog, memory: Memory, source: Memory) -> Write? {
   field = try copy_target(name, catalog, memory)
   value = try field.kind.fit(try reading(name, catalog, source))
-  access.field_write(memory, field, value, catalog.by_version.get(memory[0])?.page_size else 1)
+  access.field_write(memory, field, value, field_page_size(catalog, memory))
 }
 
-// Whether a copy, unless it crosses a page boundary, has left the name reading as it does in
-// `source` and the other fields as they were. Only the version switches the layout.
+// Whether a copy, unless it wraps, has left the name reading as it does in `source` and the other
+// fields as they were.
 pub spec fn reads_as_source(
   name: Str,
   source: Memory,
@@ -107,12 +115,10 @@ pub spec fn reads_as_source(
 ) -> Bool {
   field = field_named(name, catalog, was) else return false
   original = reading(name, catalog, source) else return false
-  page_size = catalog.by_version.get(was[0])?.page_size else 1
-  field.address / page_size != (field.end() - 1) / page_size
+  lies_across_pages(field, catalog, was)
     or (reading(name, catalog, now) is some(value)
       and values.is_same_value(value, original)
-      and leaves_others(field, catalog, was, now)
-      and (field == layouts.version_field or now[0] == was[0]))
+      and leaves_others(field, catalog, was, now))
 }
 
 // Whether a checksum that isn't ok covers any of the named field.
