@@ -417,8 +417,8 @@ fn Session.seal(edit self) {
     return
   }
 
-  is_suspect = @came_damaged() and not @has_agreed_to_seal
-  if is_suspect {
+  has_loaded_damage = @came_damaged() and not @has_agreed_to_seal
+  if has_loaded_damage {
     @add(:error, "warning: this image's checksums weren't all ok when it was loaded.")
   }
 
@@ -426,14 +426,14 @@ fn Session.seal(edit self) {
     @add(:error, "warning: a value was copied from an image whose checksums weren't all ok.")
   }
 
-  if is_suspect or @has_copied_damage {
+  if has_loaded_damage or @has_copied_damage {
     is_yes = @ask("Seal anyway?") else return
     if not is_yes {
       @add(:output, "nothing was written")
       return
     }
 
-    if is_suspect { @has_agreed_to_seal = true }
+    if has_loaded_damage { @has_agreed_to_seal = true }
     @has_copied_damage = false
   }
 

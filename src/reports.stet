@@ -2,6 +2,7 @@
 import unicode
 import ./access { Change }
 import ./checksums { Finding }
+import ./damage { Origin }
 import ./layout_file
 import ./layouts { Field, Layout }
 import ./notation { show_address }
@@ -103,18 +104,16 @@ pub fn source_warnings(file_name: Str, faults: [Finding]) -> Text {
   faults.map(fault => "warning: {file_name}: {finding_line(fault)}").join("\n")
 }
 
+const loaded_warning = "warning: this image's checksums weren't all ok when it was loaded."
+const copied_warning = "warning: a value was copied from an image whose checksums weren't all ok."
+
 // Says where the damage that a seal could hide came from.
-pub fn damage_warning(was_loaded: Bool, was_copied: Bool) -> Text {
-  var lines = List<Text>()
-  if was_loaded {
-    lines.push("warning: this image's checksums weren't all ok when it was loaded.")
+pub fn damage_warning(origin: Origin) -> Text {
+  match origin {
+    :loaded => loaded_warning
+    :copied => copied_warning
+    :loaded_and_copied => "{loaded_warning}\n{copied_warning}"
   }
-
-  if was_copied {
-    lines.push("warning: a value was copied from an image whose checksums weren't all ok.")
-  }
-
-  lines.join("\n")
 }
 
 pub fn seal_done(changes: [Change]) -> Text {

@@ -5,11 +5,12 @@ import ./access
 import ./catalog { Catalog }
 import ./checksums
 import ./commands { Command }
+import ./damage { Arrival, Damage, Origin }
 import ./images { Destination, Image, Memory }
 import ./layouts { Field }
 import ./notation
 import ./pages { PageSize, Write }
-import ./sealing { Arrival }
+import ./sealing
 import ./values { Value }
 
 // The page size that a write to a field is made at. Without a layout the real one is unknown, but
@@ -158,17 +159,27 @@ pub spec fn is_sealed(catalog: Catalog, was: Memory, now: Memory) -> Bool {
 // What the shell has to remember of an image that it has just loaded.
 pub spec fn arrival_of(catalog: Catalog, memory: Memory) -> Arrival {
   if catalog.by_version.get(memory[0]) is none { return :unknown_version(memory) }
-  if is_sound(catalog, memory) { :trusted } else { :damaged }
+  if is_sound(catalog, memory) { :sound } else { :damaged }
 }
 
-// Whether the image came with damage that a seal under its present version could hide.
-pub spec fn came_damaged(arrival: Arrival, catalog: Catalog, memory: Memory) -> Bool {
+// Whether the image came with damage that a seal under its present version could hide, and that
+// hasn't been agreed to.
+spec fn has_loaded_damage(arrival: Arrival, catalog: Catalog, memory: Memory) -> Bool {
   layout = catalog.by_version.get(memory[0]) else return false
   match arrival {
-    :trusted => false
+    :sound | :agreed_to => false
     :damaged => true
     :unknown_version(loaded) => not checksums.are_all_ok(loaded.with_item_at(0, memory[0]), layout)
   }
+}
+
+// The damage that a seal has to be given a yes for, if there's any.
+pub spec fn damage_at_stake(known: Damage, catalog: Catalog, memory: Memory) -> Origin? {
+  if has_loaded_damage(known.arrival, catalog, memory) {
+    return if known.has_copied_damage { :loaded_and_copied } else { :loaded }
+  }
+
+  if known.has_copied_damage { :copied } else { none }
 }
 
 // Whether a save there can destroy nothing: there's no file, or it's the image's own, as it was

@@ -2,27 +2,10 @@
 import ./access { Change }
 import ./checksums
 import ./coverage
-import ./images { Image, Memory }
+import ./images { Image }
 import ./layouts { Field, Layout }
 import ./pages { PageSize, Write }
 import ./values { Value }
-
-// What's known of the state that an image was loaded in. If its version had no layout, that byte
-// may be part of the damage, so its bytes are kept to be judged once the version has been mended.
-pub type Arrival = trusted | damaged | unknown_version(Memory)
-
-// Whether a seal under this layout could hide damage that the image came with.
-pub fn Arrival.is_suspect(self, layout: Layout) -> Bool {
-  match self {
-    :trusted => false
-    :damaged => true
-    :unknown_version(memory) => {
-      var mended = copy memory
-      mended[0] = layout.version
-      not checksums.faults(mended, layout).is_empty()
-    }
-  }
-}
 
 spec fn is_same_outside(was: [u8], now: [u8], start: Int, end: Int) -> Bool {
   now.size == was.size and every at in 0..was.size { start <= at < end or now[at] == was[at] }

@@ -6,6 +6,7 @@ import ./access
 import ./catalog { Catalog }
 import ./checksums { Finding }
 import ./commands { Command, Refusal, Span }
+import ./damage { Damage, Origin }
 import ./dialog
 import ./images { Destination, Image }
 import ./layouts { Field, Layout }
@@ -13,17 +14,10 @@ import ./notation
 import ./pages { Write }
 import ./reports
 import ./rules
-import ./sealing { Arrival }
+import ./sealing
 import ./values { Value }
 
-// `arrival` is set by each load, and becomes :trusted once the user has agreed to seal damage.
-// `has_copied_damage` is set by a copy of a damaged value, until such a yes or the next load.
-pub type Shell {
-  catalog: Catalog,
-  pub readonly image: Image? = none,
-  arrival: Arrival = :trusted,
-  has_copied_damage: Bool = false,
-}
+pub type Shell { catalog: Catalog, pub readonly image: Image? = none, damage: Damage = Damage() }
 
 pub type Next = carry_on | leave
 
@@ -80,7 +74,7 @@ pub fn Shell.load(edit self, file_name: Str) {
   // Damage is warned of, and remembered.
   claim if succeeds {
     @image is some(image)
-      and @arrival == rules.arrival_of(@catalog, image.memory)
+      and @damage.arrival == rules.arrival_of(@catalog, image.memory)
       and dialog.show_warning(
         reports.checksum_warnings(checksums.faults(image.memory, @catalog.layout(image.memory[0])))
       ) returned _
@@ -93,15 +87,7 @@ pub fn Shell.load(edit self, file_name: Str) {
 
   // This refuses the load if it can't be printed, so the old image has to be there still.
   dialog.show_warning(reports.checksum_warnings(faults))
-  @arrival = if not @catalog.has(image.version()) {
-    :unknown_version(image.memory)
-  } else if faults.is_empty() {
-    :trusted
-  } else {
-    :damaged
-  }
-
-  @has_copied_damage = false
+  @damage = Damage.at_load(@catalog, image.memory, faults)
   @image = image
 }
 
@@ -254,7 +240,7 @@ fn Shell.copy_field(edit self, name: Str, file_name: Str) {
   prove rules.reading(name, @catalog, source.memory) == held
   prove values.is_same_value(value, held)
   is_written = @set_field(field, value)
-  if is_written and not faults.is_empty() { @has_copied_damage = true }
+  if is_written and not faults.is_empty() { @damage.note_damaged_copy() }
 }
 
 fn Shell.poke(edit self, address: Size, bytes: [u8]) {
@@ -304,17 +290,13 @@ fn Shell.seal(edit self) {
     return
   }
 
-  came_damaged = @arrival.is_suspect(@layout())
-  if came_damaged or @has_copied_damage {
-    warning = reports.damage_warning(came_damaged, @has_copied_damage)
-    if not dialog.confirm(warning, "Seal anyway?") {
+  if @damage.to_ask_about(@layout()) is some(origin) {
+    if not dialog.confirm(reports.damage_warning(origin), "Seal anyway?") {
       Console.print("nothing was written")
       return
     }
 
-    // A yes only counts for the damage that it was warned of.
-    if came_damaged { @arrival = :trusted }
-    @has_copied_damage = false
+    @damage.agree_to(origin)
   }
 
   edit image = @image else panic("an image is loaded")
@@ -358,9 +340,8 @@ pub fn Shell.refuse_if_unsaved(self) {
 }
 
 // Whether there was a yes to sealing, after a warning of just this damage.
-spec fn has_agreed_to_seal(came_damaged: Bool, has_copied_damage: Bool) -> Bool {
-  warning = reports.damage_warning(came_damaged, has_copied_damage)
-  dialog.confirm(warning, "Seal anyway?") returned true
+spec fn has_agreed_to_seal(origin: Origin) -> Bool {
+  dialog.confirm(reports.damage_warning(origin), "Seal anyway?") returned true
 }
 
 pub fn Shell.run(edit self, command: Command) -> Next {
@@ -444,31 +425,31 @@ pub fn Shell.run(edit self, command: Command) -> Next {
   // Damage that an image came with, or that was copied into it, is only sealed after a warning and
   // a yes.
   claim before Image.apply(_, _) {
-    if command is :seal and old @image is some(was) {
-      came_damaged = rules.came_damaged(old @arrival, old @catalog, was.memory)
-      not (came_damaged or old @has_copied_damage)
-        or has_agreed_to_seal(came_damaged, old @has_copied_damage)
+    if command is :seal
+        and old @image is some(was)
+        and rules.damage_at_stake(old @damage, old @catalog, was.memory) is some(origin) {
+      has_agreed_to_seal(origin)
     }
   }
 
   // And nothing makes the shell forget that damage but such a yes, or another image.
   claim if Shell.load returned _ {
-    @image is some(now) and @arrival == rules.arrival_of(@catalog, now.memory)
+    @image is some(now) and @damage.arrival == rules.arrival_of(@catalog, now.memory)
   } else {
-    @arrival
-      == if has_agreed_to_seal(true, old @has_copied_damage) { :trusted } else { old @arrival }
+    origin: Origin = if old @damage.has_copied_damage { :loaded_and_copied } else { :loaded }
+    @damage.arrival == if has_agreed_to_seal(origin) { :agreed_to } else { old @damage.arrival }
   }
 
-  claim @has_copied_damage
+  claim @damage.has_copied_damage
     == if command is :copy(name, file_name) {
-      old @has_copied_damage
+      old @damage.has_copied_damage
         or (Image.apply called
           and last Image.load(file_name) returned source
           and rules.is_damaged(name, @catalog, source.memory))
     } else {
-      old @has_copied_damage
+      old @damage.has_copied_damage
         and Shell.load never returned _
-        and not (has_agreed_to_seal(true, true) or has_agreed_to_seal(false, true))
+        and not (has_agreed_to_seal(:loaded_and_copied) or has_agreed_to_seal(:copied))
     }
 
   // Only `save` changes a file: the one that it names, or else the image's own. If that could
