@@ -2,9 +2,7 @@
 import extra/term_ui as ui
 import ./layouts { Field }
 import ./notation
-
-// Why a command wasn't carried out, in words for the user.
-pub data Refusal { message: Text }
+import ./refusals { Refusal }
 
 pub table Verb | operands: Str     | purpose: Str {
   load         | "FILE"            | "load an image"

@@ -6,7 +6,7 @@ import system
 import terminal { NoTerminal }
 import extra/prompt
 import extra/term_ui as ui
-import ./commands { Refusal }
+import ./refusals { Refusal }
 import ./typing
 
 // A pipe that the shell prints to has closed, so it would be working unseen. SIGPIPE can't be

@@ -5,10 +5,11 @@ import cli
 import io
 import sockets
 import ./catalog { Catalog }
-import ./commands { Refusal }
+import ./commands
 import ./dialog { CommandReader, OutputClosed }
 import ./images
 import ./layout_file
+import ./refusals { Refusal }
 import ./shell { Next, Shell }
 
 type LayoutFiles = List<cli.File> where it.size > 0

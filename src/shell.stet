@@ -5,13 +5,14 @@ import extra/term_ui as ui
 import ./access
 import ./catalog { Catalog }
 import ./checksums { Finding }
-import ./commands { Command, Refusal, Span }
+import ./commands { Command, Span }
 import ./damage { Damage, Origin }
 import ./dialog
 import ./images { Destination, Image }
 import ./layouts { Field, Layout }
 import ./notation
 import ./pages { Write }
+import ./refusals { Refusal }
 import ./reports
 import ./rules
 import ./sealing

@@ -10,7 +10,7 @@ import tasks
 import terminal
 import extra/prompt
 import extra/term_ui as ui
-import ./commands { Refusal }
+import ./refusals { Refusal }
 
 // A line of this many bytes may have had more.
 const kept_bytes = 4095
