@@ -1,4 +1,7 @@
 // Talking to the user, or to a script that's piped in.
+//
+// To print a command's result, use `Console.print`, or `print_sanitized` if it has a file's name in
+// it. For a warning use `show_warning`, for a question `confirm`, and for a refusal `show_error`.
 import io
 import printf
 import screen_io { Interrupted, ScreenIo }
@@ -19,14 +22,15 @@ pub fn flush() {
 }
 
 // Returns whether the text was written to standard error.
-fn write_error(text: Str) -> Bool {
+fn write_stderr(text: Str) -> Bool {
   outcome = Stderr.write(text)
   if outcome is :failed(:closed) { fail OutputClosed {} }
   outcome is :done
 }
 
-// Prints a line that may have a file's name or other outside text in it.
-pub fn say(line: Str) { Console.print(printf.replace_control_chars(line)) }
+// Prints a result that may have a file's name or other outside text in it, with its control
+// characters replaced.
+pub fn print_sanitized(line: Str) { Console.print(printf.replace_control_chars(line)) }
 
 // Whether the line has gone where the user is looking. That's standard error, unless they're typing
 // at a terminal that only standard output leads to, which is then where prompts are drawn.
@@ -38,22 +42,23 @@ spec fn has_reached_user(line: Str) -> Bool {
     or (Terminal.is_terminal(:output) returned true and Console.print(line) called)
 }
 
-// Shows a warning, a question or an error, and fails if it can't.
-pub fn complain(message: Str) {
+// Puts one line of a warning, a question or an error where the user is looking, and fails if it
+// can't.
+fn show_line(message: Str) {
   claim if succeeds { has_reached_user(printf.replace_control_chars(message)) }
 
   line = printf.replace_control_chars(message)
   if not is_script() and not Terminal.is_terminal(:error) and Terminal.is_terminal(:output) {
     Console.print(line)
-    _ = write_error("{line}\n")
-  } else if not write_error("{line}\n") {
+    _ = write_stderr("{line}\n")
+  } else if not write_stderr("{line}\n") {
     fail Refusal { message: "can't write to standard error" }
   }
 }
 
 // Shows why something was refused. If that fails, there's nowhere left to say so.
-pub fn report(message: Str) {
-  complain(message) catch Refusal(_) {}
+pub fn show_error(message: Str) {
+  show_line(message) catch Refusal(_) {}
 }
 
 fn read_plain_line() -> Text? {
@@ -76,7 +81,7 @@ pub fn CommandReader.read(edit self, complete: fn(Str) -> ui.Completions) -> Tex
 
   typed = @editor.read(complete) catch NoTerminal {
     // This terminal can't draw the editor, as when TERM is dumb.
-    _ = write_error(label)
+    _ = write_stderr(label)
     return read_plain_line()
   }
 
@@ -101,7 +106,7 @@ fn ask_plainly(question: Str) -> Bool {
       and result == (line.trim().lower_ascii() is "y" | "yes")
   }
 
-  complain("{question} [y/N]")
+  show_line("{question} [y/N]")
   answer = read_plain_line() else fail Refusal { message: "the input ended before an answer" }
   if is_script() and answer.is_blank() {
     fail Refusal { message: "expected y or n, but got a blank line" }
@@ -111,14 +116,15 @@ fn ask_plainly(question: Str) -> Bool {
     else fail Refusal { message: "expected y or n, but got '{answer}'" }
 }
 
+// If the warning can't be shown, this refuses the command.
 pub fn show_warning(warning: Str) {
   // Every line is shown, in order.
-  claim before complain(line) { warning.lines().get(complain.calls.size) == line }
+  claim before show_line(line) { warning.lines().get(show_line.calls.size) == line }
   claim if succeeds {
-    complain.calls.size == warning.lines().size and complain never failed
+    show_line.calls.size == warning.lines().size and show_line never failed
   }
 
-  for line in warning.lines() { complain(line) }
+  for line in warning.lines() { show_line(line) }
 }
 
 // Shows the warning, and returns true only if the user then says yes.

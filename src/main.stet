@@ -106,7 +106,7 @@ fn take_commands(edit shell: Shell) -> u8 {
     invariant dialog.confirm never failed or Terminal.is_terminal(:input) returned true
 
     next = take_command(edit shell, edit reader, edit has_input_ended) catch Refusal(refusal) {
-      dialog.report("error: {refusal.message}")
+      dialog.show_error("error: {refusal.message}")
 
       // The rest of a script counts on this command, and could go on to save a half-done patch.
       if dialog.is_script() { return 1 }
@@ -117,19 +117,21 @@ fn take_commands(edit shell: Shell) -> u8 {
   }
 }
 
-// A program that SIGPIPE ends has this exit code too.
+// At a terminal no other error ends the shell, and a closed pipe would normally end it by SIGPIPE.
+// So when that signal doesn't come, the shell still exits with the code that it would have given.
 const closed_pipe_code = 141
 
 fn main() -> u8 {
   options = cli.read<Options>("eeprom") catch e { return cli.report(e) }
   var shell = start(options) catch e {
     if e is Refusal(refusal) {
-      dialog.report("eeprom: {refusal.message}") catch OutputClosed {}
+      dialog.show_error("eeprom: {refusal.message}") catch OutputClosed {}
     }
 
     return 2
   }
 
+  // A script that can't print stops as it does at any other error, with 1.
   if dialog.is_script() {
     return take_commands(edit shell) catch OutputClosed { 1 }
   }

@@ -84,7 +84,7 @@ pub fn Shell.load(edit self, file_name: Str) {
   image = read_image(file_name)
   size = reports.byte_count(image.memory.size)
   faults = checksums.faults(image.memory, @catalog.layout(image.version()))
-  dialog.say("loaded {file_name} ({size}): {@layout_status(image)}")
+  dialog.print_sanitized("loaded {file_name} ({size}): {@layout_status(image)}")
 
   // This refuses the load if it can't be printed, so the old image has to be there still.
   dialog.show_warning(reports.checksum_warnings(faults))
@@ -325,7 +325,7 @@ fn Shell.save(edit self, chosen_name: Text?) {
 
   edit image = @image else panic("an image is loaded")
   image.save(destination) catch e { fail cannot_save(e) }
-  dialog.say("saved {file_name} ({reports.byte_count(image.memory.size)})")
+  dialog.print_sanitized("saved {file_name} ({reports.byte_count(image.memory.size)})")
 }
 
 fn Shell.may_discard(self) -> Bool {
