@@ -2,6 +2,10 @@
 //
 // Whenever the line editor isn't open, it's the terminal that collects a line. It keeps the first
 // 4,095 bytes and the line ending, and drops the rest without a sign.
+//
+// That limit is Linux's, and so are two more things that the editor relies on. A terminal that's
+// collecting lines only lets a finished one be read, but gives up an unfinished one too once it's
+// made raw. And while it's raw, it drops nothing.
 import io
 import screen_io { ScreenIo }
 import sockets
@@ -36,9 +40,13 @@ fn read_into(edit line: List<u8>) {
 
 fn input_error(reason: system.FsError) -> io.Error { io.Error { path: "standard input", reason } }
 
+// A read that's allowed no time is canceled untried, so a look at the input has to wait a little.
+// The exact time isn't critical. A waiting byte comes at once, and two looks don't slow a prompt.
+const glance = 5ms
+
 // Takes a byte that has been typed already, if there is one.
 fn read_waiting_byte() -> u8? {
-  :ok(bytes) = tasks.limit_waits(5ms, () => Stdin.read(1)) else return none
+  :ok(bytes) = tasks.limit_waits(glance, () => Stdin.read(1)) else return none
   try bytes.first()
 }
 
@@ -106,33 +114,63 @@ TalliedScreen is ScreenIo {
   }
 }
 
+// How much of a line was known to be waiting when the editor opened.
+type TypedAhead = nothing | whole_line | part_of_line
+
+// Whether the terminal may have cut a line that reached the editor as `size` bytes and an Enter.
+fn may_be_cut(typed_ahead: TypedAhead, size: Int) -> Bool {
+  match typed_ahead {
+    // All of it was typed while the terminal was raw.
+    :nothing => false
+    // A cut would have left just `kept_bytes`. A longer line came in while the terminal was still
+    // raw from the prompt before, as when several lines are pasted.
+    :whole_line => size == kept_bytes
+    // A cut would have left `kept_bytes`, and more may have been typed at the prompt since.
+    :part_of_line => size >= kept_bytes
+  }
+}
+
 // The line editor. It takes a line of any length, unless that was typed ahead and may have been
-// cut.
-pub type Editor { input: prompt.Input, has_opened: Bool = false }
+// cut. `is_known_to_draw` is set once it has been drawn on this terminal.
+pub type Editor { input: prompt.Input, is_known_to_draw: Bool = false }
 
 pub fn Editor.new(label: Str) -> Editor { Editor { input: prompt.Input.new(label, []) } }
 
-// Fails with NoTerminal if the editor can't be drawn.
-pub fn Editor.read(edit self, complete: fn(Str) -> ui.Completions) -> prompt.LineResult {
-  // Until the terminal is raw, a line can only be read if it's finished.
-  finished = if @has_opened { read_waiting_byte() } else { none }
-  var tally = KeyTally {}, was_typed_ahead = false
+// Returns the line, how much of it was typed ahead, and how many bytes came before its Enter.
+//
+// It looks for a waiting byte twice. Before the terminal is raw, a byte means that a whole line is
+// waiting. One that only turns up afterward is from a line that wasn't finished.
+fn Editor.read_and_measure(
+  edit self,
+  complete: fn(Str) -> ui.Completions,
+) -> (prompt.LineResult, TypedAhead, Int) {
+  // If the editor then couldn't be drawn, the plain prompt would get the line without this byte. So
+  // the first prompt skips this look, and treats any waiting line as unfinished, which is stricter.
+  var tally = KeyTally { first: if @is_known_to_draw { read_waiting_byte() } else { none } }
+  var typed_ahead: TypedAhead = if tally.first is none { :nothing } else { :whole_line }
   line = terminal.prompt(screen => {
     _ = Terminal.set_input_mode(:raw)
-    tally.first = finished else read_waiting_byte()
-    was_typed_ahead = tally.first is not none
+    if typed_ahead == :nothing and read_waiting_byte() is some(byte) {
+      tally.first = byte
+      typed_ahead = :part_of_line
+    }
+
     with ScreenIo = screen, Keys = edit tally, ScreenIo = TalliedScreen {} { @input.read(complete) }
   })
+
+  @is_known_to_draw = true
+  (line, typed_ahead, tally.count - 1)
+}
+
+// Fails with NoTerminal if the editor can't be drawn.
+pub fn Editor.read(edit self, complete: fn(Str) -> ui.Completions) -> prompt.LineResult {
+  (line, typed_ahead, size) = @read_and_measure(complete)
 
   // Keep Ctrl-C a key until the next prompt. As a signal, it would end the shell if it came just as
   // that prompt opened, even though main ignores it.
   _ = Terminal.set_input_mode(:no_echo)
-  @has_opened = true
 
-  // A line that wasn't finished may go on after the place where it was cut.
-  size = tally.count - 1  // The last byte was Enter.
-  may_be_cut = was_typed_ahead and (size == kept_bytes or (size > kept_bytes and finished is none))
-  if line is :text(_) and may_be_cut {
+  if line is :text(_) and may_be_cut(typed_ahead, size) {
     @input.pop_history()
     fail too_long()
   }
