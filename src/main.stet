@@ -52,7 +52,7 @@ fn read_catalog(files: [cli.File]) -> Catalog {
 
 fn start(options: Options) -> Shell {
   var shell = Shell.new(read_catalog(options.layouts))
-  if options.image is some(file) { shell.load(file.text()) }
+  if options.image is some(file) { shell.load(file.text(), allows_pipe: true) }
   shell
 }
 

@@ -44,34 +44,45 @@ fn Shell.layout_status(self, image: Image) -> Text {
   reports.layout_status(@catalog.layout(image.version()), image.memory.size)
 }
 
-fn past_the_end(subject: Str, image: Image) -> Refusal {
+// Whether an image is the loaded one or the source of a copy, which a refusal names by its file.
+type Role = loaded | source
+
+fn past_the_end(subject: Str, image: Image, role: Role = :loaded) -> Refusal {
+  place: Str = if role == :source { image.file_name } else { "the image" }
   size = reports.byte_count(image.memory.size)
-  Refusal { message: "{subject} runs past the end of the image, which has {size}" }
+  Refusal { message: "{subject} runs past the end of {place}, which has {size}" }
 }
 
-// Finds a field that the image has all of.
-fn Shell.field(self, name: Str) -> Field {
-  image = @loaded()
-  field = @layout().field_named(name)
-    else fail Refusal { message: "there's no field '{name}' under version {image.version()}" }
+// Finds a field under the image's own version. The image has to have all of it.
+fn Shell.field_in(self, image: Image, role: Role, name: Str) -> Field {
+  claim if succeeds { rules.field_named(name, @catalog, image.memory) == result }
 
-  if field.end() > image.memory.size { fail past_the_end(name, image) }
+  field = @catalog.layout(image.version()).field_named(name) else {
+    place: Text = if role == :source { " in {image.file_name}," } else { "" }
+    fail Refusal { message: "there's no field '{name}'{place} under version {image.version()}" }
+  }
+
+  if field.end() > image.memory.size { fail past_the_end(name, image, role) }
   field
 }
 
-fn cannot_load(cause: io.Error) -> Refusal { Refusal { message: "can't load {cause.unquoted()}" } }
+fn Shell.field(self, name: Str) -> Field { @field_in(@loaded(), :loaded, name) }
 
-fn read_image(file_name: Str) -> Image {
-  Image.load(file_name) catch e {
+// Only `--image` allows a pipe, as in `--image <(xxd -r dump)`. There are no changes to lose yet if
+// that hangs.
+fn read_image(file_name: Str, allows_pipe: Bool = false) -> Image {
+  {
+    if not allows_pipe { images.refuse_pipe_or_device(file_name) }
+    Image.load(file_name)
+  } catch e {
     fail match e {
-      io.Error(cause) => cannot_load(cause)
+      io.Error(cause) => Refusal { message: "can't load {cause.unquoted()}" }
       images.EmptyImage(_) => Refusal { message: "can't load {file_name}: it's empty" }
     }
   }
 }
 
-// This reads a pipe too, as in `--image <(xxd -r dump)`, but the command doesn't.
-pub fn Shell.load(edit self, file_name: Str) {
+pub fn Shell.load(edit self, file_name: Str, allows_pipe: Bool = false) {
   // Damage is warned of, and remembered.
   claim if succeeds {
     @image is some(image)
@@ -81,7 +92,7 @@ pub fn Shell.load(edit self, file_name: Str) {
       ) returned _
   }
 
-  image = read_image(file_name)
+  image = read_image(file_name, allows_pipe)
   size = reports.byte_count(image.memory.size)
   faults = checksums.faults(image.memory, @catalog.layout(image.version()))
   dialog.print_sanitized("loaded {file_name} ({size}): {@layout_status(image)}")
@@ -188,27 +199,17 @@ fn Shell.write_field(edit self, name: Str, text: Str) {
   _ = @set_field(field, parsed.value)
 }
 
-// Finds the field of the same name and sort in another image, which has to have all of it.
+// Finds the field of the same name and sort in the source of a copy.
 fn Shell.counterpart(self, field: Field, source: Image) -> Field {
   claim if succeeds {
     rules.field_named(field.name, @catalog, source.memory) == result
   }
 
-  (name, file_name) = (field.name, source.file_name)
-  version = source.version()
-  found = @catalog.layout(version).field_named(name) else fail Refusal {
-    message: "there's no field '{name}' in {file_name}, under version {version}",
-  }
-
-  if found.end() > source.memory.size {
-    size = reports.byte_count(source.memory.size)
-    fail Refusal { message: "{name} runs past the end of {file_name}, which has {size}" }
-  }
-
+  found = @field_in(source, :source, field.name)
   (here, there) = (values.sort_of(field.kind), values.sort_of(found.kind))
   if here != there {
     fail Refusal {
-      message: "{name} is {here.description} here, but {there.description} in {file_name}",
+      message: "{field.name} is {here.description} here, but {there.description} in {source.file_name}",
     }
   }
 
@@ -227,7 +228,6 @@ fn Shell.copy_field(edit self, name: Str, file_name: Str) {
     fail Refusal { message: "{name} is a checksum, which can't be copied; use seal" }
   }
 
-  images.refuse_pipe_or_device(file_name) catch e { fail cannot_load(e) }
   source = read_image(file_name)
   original = @counterpart(field, source)
   held = access.read_field(source.memory, original) else panic("the image has the field")
@@ -505,10 +505,7 @@ pub fn Shell.run(edit self, command: Command) -> Next {
   claim if fails { @image == old @image }
 
   match command {
-    :load(file_name) => if @may_discard() {
-      images.refuse_pipe_or_device(file_name) catch e { fail cannot_load(e) }
-      @load(file_name)
-    }
+    :load(file_name) => if @may_discard() { @load(file_name) }
     :fields => Console.print(reports.field_table(@layout(), @loaded().memory))
     :read(name) => @show_field(name)
     :write(name, text) => @write_field(name, text)
