@@ -1,4 +1,7 @@
-// Carries out the shell's commands.
+// Carries out the shell's commands. This file has the state, the lookups that commands share, and
+// `Shell.run` with its claims. The commands themselves are in the parts.
+part shell/reading, shell/writing, shell/checking, shell/files
+
 import file_changes
 import io
 import extra/term_ui as ui
@@ -67,278 +70,6 @@ fn Shell.field_in(self, image: Image, role: Role, name: Str) -> Field {
 }
 
 fn Shell.field(self, name: Str) -> Field { @field_in(@loaded(), :loaded, name) }
-
-// Only `--image` allows a pipe, as in `--image <(xxd -r dump)`. There are no changes to lose yet if
-// that hangs.
-fn read_image(file_name: Str, allows_pipe: Bool = false) -> Image {
-  {
-    if not allows_pipe { images.refuse_pipe_or_device(file_name) }
-    Image.load(file_name)
-  } catch e {
-    fail match e {
-      io.Error(cause) => Refusal { message: "can't load {cause.unquoted()}" }
-      images.EmptyImage(_) => Refusal { message: "can't load {file_name}: it's empty" }
-    }
-  }
-}
-
-pub fn Shell.load(edit self, file_name: Str, allows_pipe: Bool = false) {
-  // Damage is warned of, and remembered.
-  claim if succeeds {
-    @image is some(image)
-      and @damage.arrival == rules.arrival_of(@catalog, image.memory)
-      and dialog.show_warning(
-        reports.checksum_warnings(checksums.faults(image.memory, @catalog.layout(image.memory[0])))
-      ) returned _
-  }
-
-  image = read_image(file_name, allows_pipe)
-  size = reports.byte_count(image.memory.size)
-  faults = checksums.faults(image.memory, @catalog.layout(image.version()))
-  dialog.print_sanitized("loaded {file_name} ({size}): {@layout_status(image)}")
-
-  // This refuses the load if it can't be printed, so the old image has to be there still.
-  dialog.show_warning(reports.checksum_warnings(faults))
-  @damage = Damage.at_load(@catalog, image.memory, faults)
-  @image = image
-}
-
-fn Shell.show_field(self, name: Str) {
-  claim if @image is some(image) {
-    match rules.reading(name, @catalog, image.memory) {
-      some(value) => succeeds and io.printed() == "{name} = {notation.show(value)}\n".bytes
-      none => fails
-    }
-  }
-
-  value = access.read_field(@loaded().memory, @field(name)) else panic("the image has the field")
-  Console.print("{name} = {notation.show(value)}")
-}
-
-fn Shell.dump(self, span: Span?) {
-  image = @loaded()
-  address = span?.address else 0
-  count = span?.count else image.memory.size
-  bytes = image.memory.slice(address, address + count) else fail past_the_end("the span", image)
-  Console.print(reports.hex_dump(address, bytes))
-}
-
-// Carries out a write, unless it wraps and the user says no. Returns whether it was made.
-fn Shell.submit(edit self, write: Write) -> Bool {
-  claim before Image.apply(_, applied) {
-    applied == write and (not pages.crosses_boundary(write) or last dialog.confirm returned true)
-  }
-
-  // The only question is about this write, and what it would do to the layout in force.
-  claim before dialog.confirm(warning, _) {
-    pages.crosses_boundary(write)
-      and old @image is some(image)
-      and warning == reports.wrap_warning(
-        write,
-        access.changes(image.memory, (old @catalog).layout(image.memory[0]), write),
-      )
-  }
-
-  // Once it's made, the same list is reported.
-  claim if succeeds and result and old @image is some(image) {
-    listed = access.changes(image.memory, (old @catalog).layout(image.memory[0]), write)
-    Console.print(reports.write_done(write, listed)) called
-  }
-
-  changes = access.changes(@loaded().memory, @layout(), write)
-  if write.wraps() and not dialog.confirm(reports.wrap_warning(write, changes), "Write anyway?") {
-    Console.print("nothing was written")
-    return false
-  }
-
-  edit image = @image else panic("a write is made for the loaded image")
-  old_version = image.version()
-  image.apply(write)
-  Console.print(reports.write_done(write, changes))
-  if image.version() != old_version {
-    Console.print("the version changed: {@layout_status(@loaded())}")
-  }
-
-  true
-}
-
-fn misfit(field: Field) -> Refusal {
-  Refusal { message: "{field.name} takes {notation.expectation(field.kind)}" }
-}
-
-fn Shell.set_field(edit self, field: Field, value: Value) -> Bool {
-  proved require @image is some(image) and @catalog.layout(image.memory[0]).fields.has(field)
-  claim if old @image is some(was) {
-    @image is some(now) and rules.is_set(field, value, old @catalog, was.memory, now.memory)
-  }
-
-  write = access.field_write(@loaded().memory, field, value, @layout().page_size)
-  spec was = @loaded().memory
-  spec layout = @layout()
-  is_written = @submit(write)
-
-  // The prover finds its way without this step, but takes far longer.
-  proof if not pages.crosses_boundary(write) and @image is some(now) {
-    access.write_reads_back(was, now.memory, layout, field, value)
-  }
-
-  is_written
-}
-
-fn Shell.write_field(edit self, name: Str, text: Str) {
-  claim if old @image is some(was) {
-    @image is some(now) and rules.reads_back(name, text, old @catalog, was.memory, now.memory)
-  }
-
-  field = @field(name)
-  parsed = notation.parse(field.kind, text) else fail misfit(field)
-  if parsed.was_rounded {
-    Console.print("{text} rounds to {notation.show(parsed.value)} in half precision")
-  }
-
-  _ = @set_field(field, parsed.value)
-}
-
-// Finds the field of the same name and sort in the source of a copy.
-fn Shell.counterpart(self, field: Field, source: Image) -> Field {
-  claim if succeeds {
-    rules.field_named(field.name, @catalog, source.memory) == result
-  }
-
-  found = @field_in(source, :source, field.name)
-  (here, there) = (values.sort_of(field.kind), values.sort_of(found.kind))
-  if here != there {
-    fail Refusal {
-      message: "{field.name} is {here.description} here, but {there.description} in {source.file_name}",
-    }
-  }
-
-  found
-}
-
-fn Shell.copy_field(edit self, name: Str, file_name: Str) {
-  claim if succeeds and old @image is some(was) {
-    last Image.load(file_name) returned source
-      and @image is some(now)
-      and rules.reads_as_source(name, source.memory, old @catalog, was.memory, now.memory)
-  }
-
-  field = @field(name)
-  if field.kind is :checksum(_) {
-    fail Refusal { message: "{name} is a checksum, which can't be copied; use seal" }
-  }
-
-  source = read_image(file_name)
-  original = @counterpart(field, source)
-  held = access.read_field(source.memory, original) else panic("the image has the field")
-  value = field.kind.fit(held) else fail misfit(field)
-
-  // The source's checksums stay behind, so a seal here would make a damaged value look sound.
-  faults = checksums.faults_covering(source.memory, @catalog.layout(source.version()), original)
-  dialog.show_warning(reports.source_warnings(file_name, faults))
-  spec was = @loaded().memory
-  prove rules.field_named(name, @catalog, was) == field
-  prove rules.reading(name, @catalog, source.memory) == held
-  prove values.is_same_value(value, held)
-  is_written = @set_field(field, value)
-  if is_written and not faults.is_empty() { @damage.note_damaged_copy() }
-}
-
-fn Shell.poke(edit self, address: Size, bytes: [u8]) {
-  image = @loaded()
-  if not @catalog.has(image.version()) {
-    fail Refusal {
-      message: "the page size is unknown without a layout for version {image.version()}",
-    }
-  }
-
-  write = Write { address, bytes, page_size: @layout().page_size }
-  if not write.fits(image.memory.size) { fail past_the_end("the write", image) }
-  _ = @submit(write)
-}
-
-// Refuses if there are no checksums, so that an erased chip doesn't pass.
-fn Shell.findings(self) -> List<Finding> {
-  version = @loaded().version()
-  if not @catalog.has(version) {
-    fail Refusal { message: "no layout was given for version {version}, so there are no checksums" }
-  }
-
-  findings = checksums.check(@loaded().memory, @layout())
-  if findings.is_empty() {
-    fail Refusal { message: "layout version {version} has no checksums" }
-  }
-
-  findings
-}
-
-fn Shell.check(self) {
-  findings = @findings()
-  for finding in findings { Console.print(reports.finding_line(finding)) }
-  if findings.any(finding => finding.verdict != :ok) {
-    fail Refusal { message: "not every checksum is ok" }
-  }
-}
-
-fn Shell.seal(edit self) {
-  findings = @findings()
-  if findings.first_where(finding => finding.verdict == :past_the_end) is some(finding) {
-    fail past_the_end(finding.name, @loaded())
-  }
-
-  if findings.all(finding => finding.verdict == :ok) {
-    Console.print("nothing to seal")
-    return
-  }
-
-  if @damage.to_ask_about(@layout()) is some(origin) {
-    if not dialog.confirm(reports.damage_warning(origin), "Seal anyway?") {
-      Console.print("nothing was written")
-      return
-    }
-
-    @damage.agree_to(origin)
-  }
-
-  edit image = @image else panic("an image is loaded")
-  Console.print(reports.seal_done(sealing.seal(edit image, @catalog.layout(image.version()))))
-}
-
-fn cannot_save(cause: io.Error) -> Refusal { Refusal { message: "can't save {cause.unquoted()}" } }
-
-fn Shell.save(edit self, chosen_name: Text?) {
-  faults = checksums.faults(@loaded().memory, @layout())
-  if not faults.is_empty()
-      and not dialog.confirm(reports.checksum_warnings(faults), "Save anyway?") {
-    Console.print("nothing was saved")
-    return
-  }
-
-  own_name = @loaded().file_name
-  file_name = chosen_name else own_name
-  destination = Destination.inspect(file_name) catch e { fail cannot_save(e) }
-  if @loaded().hazard(destination) is some(hazard)
-      and not dialog.confirm("warning: {file_name} {hazard.description}.", "Overwrite it?") {
-    Console.print("nothing was saved")
-    return
-  }
-
-  edit image = @image else panic("an image is loaded")
-  image.save(destination) catch e { fail cannot_save(e) }
-  dialog.print_sanitized("saved {file_name} ({reports.byte_count(image.memory.size)})")
-}
-
-fn Shell.may_discard(self) -> Bool {
-  image = @image else return true
-  not image.has_unsaved_changes()
-    or dialog.confirm("warning: {image.file_name} has unsaved changes.", "Discard them?")
-}
-
-pub fn Shell.refuse_if_unsaved(self) {
-  if @image is some(image) and image.has_unsaved_changes() {
-    fail Refusal { message: "{image.file_name} has unsaved changes; end with save or quit" }
-  }
-}
 
 // Whether there was a yes to sealing, after a warning of just this damage.
 spec fn has_agreed_to_seal(origin: Origin) -> Bool {
