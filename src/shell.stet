@@ -1,6 +1,6 @@
 // Carries out the shell's commands. This file has the state, the lookups that commands share, and
 // `Shell.run` with its claims. The commands themselves are in the parts.
-part shell/reading, shell/writing, shell/checking, shell/files
+part shell/reading, shell/writing, shell/checking, shell/files, shell/promises
 
 import file_changes
 import io
@@ -71,168 +71,66 @@ fn Shell.field_in(self, image: Image, role: Role, name: Str) -> Field {
 
 fn Shell.field(self, name: Str) -> Field { @field_in(@loaded(), :loaded, name) }
 
-// Whether there was a yes to sealing, after a warning of just this damage.
-spec fn has_agreed_to_seal(origin: Origin) -> Bool {
-  dialog.confirm(reports.damage_warning(origin), "Seal anyway?") returned true
-}
-
+// The claims are grouped by the rules in NOTES.md, and shell/promises.stet spells out the longer
+// ones. README.md says where the other rules are proved.
 pub fn Shell.run(edit self, command: Command) -> Next {
-  // No command has a way around the warning. A seal needs none, since its writes don't wrap.
+  // Where bytes land, and Wrapping. No command but a seal has a way around `submit`, which warns.
   claim never uses Image.apply except [Shell.submit, Shell.seal]
-
-  // A write is made to the loaded image, at the page size of the layout that's in force for it.
   claim identical(@catalog, old @catalog)
-  claim before Image.apply(image, write) {
-    old @image is some(was)
-      and rules.has_layouts_page_size(write, old @catalog, was.memory)
-      and if command is :seal { not pages.crosses_boundary(write) } else { image == was }
-  }
+  claim before Image.apply(image, write) { may_apply(command, old self, image, write) }
+  claim writes_like_the_device(command, old self, self, is_refused: fails)
+  claim copies_like_a_write(command, old self, self, is_refused: fails)
 
-  // A write that's asked for is carried out just as the device would, unless it crosses a page
-  // boundary and gets no yes. Nothing else but a load, a copy or a seal changes a byte.
-  claim if command is not :load(_) | :copy(_, _) | :seal and old @image is some(was) {
-    @image is some(now) and match rules.requested_write(command, @catalog, was.memory) {
-      some(write) if not pages.crosses_boundary(write) or dialog.confirm returned true =>
-        succeeds and pages.is_carried_out(write, was.memory, now.memory)
-      some(_) => now.memory == was.memory
-      none => now.memory == was.memory and if command is :write(_, _) | :poke(_, _) { fails }
-    }
-  }
-
-  // After a write to a field that didn't wrap, it reads as the value written, and no other changes.
-  claim if command is :write(name, text) and old @image is some(was) {
-    @image is some(now) and rules.reads_back(name, text, @catalog, was.memory, now.memory)
-  }
-
-  // A copy is such a write too, of the value in the named file. It's refused if there's no such
-  // write, and otherwise only if the file can't be read, or the user can't be warned or asked.
-  claim if command is :copy(name, file_name) and old @image is some(was) {
-    @image is some(now)
-      and if last Image.load(file_name) returned source {
-        match rules.requested_copy(name, @catalog, was.memory, source.memory) {
-          some(_) if dialog.show_warning failed or dialog.confirm failed => fails
-          some(write) if not pages.crosses_boundary(write) or dialog.confirm returned true =>
-            succeeds and pages.is_carried_out(write, was.memory, now.memory)
-          some(_) => now.memory == was.memory
-          none => fails
-        }
-      } else {
-        fails
-          and (rules.copy_target(name, @catalog, was.memory) is none
-            or images.refuse_pipe_or_device(file_name) failed
-            or Image.load(file_name) failed)
-      }
-  }
-
-  // After a copy that didn't wrap, the field reads as it does in that file, and no other changes.
-  claim if command is :copy(name, file_name) and succeeds and old @image is some(was) {
-    last Image.load(file_name) returned source
-      and @image is some(now)
-      and rules.reads_as_source(name, source.memory, @catalog, was.memory, now.memory)
-  }
-
-  // And that reading is what `read` prints.
+  // Reading back. The reading that these speak of is what `show_field` prints.
+  claim written_value_reads_back(command, old self, self)
+  claim if succeeds { copied_value_reads_back(command, old self, self) }
   claim if command is :read(name) { Shell.show_field(name: name) called }
 
-  // An image passes `check` just if it has checksums, and they're all ok.
-  claim if command is :check {
-    succeeds
-      == (old @image is some(was)
-        and rules.has_checksums(@catalog, was.memory)
-        and rules.is_sound(@catalog, was.memory))
-  }
+  // Sealing.
+  claim if command is :seal { seals_just_the_checksums(old self, self, is_refused: fails) }
 
-  // A seal leaves every checksum ok and every other byte as it was, unless it gets a no. It's only
-  // refused if there's nothing that it could seal, or its question gets no answer.
-  claim if command is :seal and old @image is some(was) {
-    fails == (not rules.is_sealable(@catalog, was.memory) or dialog.confirm failed)
-      and @image is some(now)
-      and if fails or dialog.confirm returned false {
-        now.memory == was.memory
-      } else {
-        rules.is_sealed(@catalog, was.memory, now.memory)
-      }
-  }
-
-  // Damage that an image came with, or that was copied into it, is only sealed after a warning and
-  // a yes.
+  // Sealing damage.
   claim before Image.apply(_, _) {
-    if command is :seal
-        and old @image is some(was)
-        and rules.damage_at_stake(old @damage, old @catalog, was.memory) is some(origin) {
-      has_agreed_to_seal(origin)
-    }
+    if command is :seal { may_seal(old self) }
   }
 
-  // And nothing makes the shell forget that damage but such a yes, or another image.
-  claim if Shell.load returned _ {
-    @image is some(now) and @damage.arrival == rules.arrival_of(@catalog, now.memory)
-  } else {
-    origin: Origin = if old @damage.has_copied_damage { :loaded_and_copied } else { :loaded }
-    @damage.arrival == if has_agreed_to_seal(origin) { :agreed_to } else { old @damage.arrival }
-  }
+  claim remembers_loaded_damage(old self, self)
+  claim remembers_copied_damage(command, old self, self)
 
-  claim @damage.has_copied_damage
-    == if command is :copy(name, file_name) {
-      old @damage.has_copied_damage
-        or (Image.apply called
-          and last Image.load(file_name) returned source
-          and rules.is_damaged(name, @catalog, source.memory))
-    } else {
-      old @damage.has_copied_damage
-        and Shell.load never returned _
-        and not (has_agreed_to_seal(:loaded_and_copied) or has_agreed_to_seal(:copied))
-    }
-
-  // Only `save` changes a file: the one that it names, or else the image's own. If that could
-  // destroy anything, it takes a yes.
-  claim never uses files except [files.read, Image.save]
-  claim before Image.save(image, destination) {
-    old @image == image
-      and command is :save(chosen_name)
-      and destination.file_name == (chosen_name else image.file_name)
-      and (rules.is_harmless(destination, image)
-        or last dialog.confirm(_, "Overwrite it?") returned true)
-  }
-
-  // An image with a checksum that isn't ok is only saved after a yes to a warning about each.
+  // Saving damage. It takes a yes, to a warning about each checksum that isn't ok.
   claim before Image.save(image, _) {
     faults = checksums.faults(image.memory, (old @catalog).layout(image.memory[0]))
     rules.is_sound(old @catalog, image.memory)
       or dialog.confirm(reports.checksum_warnings(faults), "Save anyway?") returned true
   }
 
-  // Naming a pipe, a device or a huge file can't hang the shell or fill its memory.
-  claim before io.read(path, max_bytes) { rules.is_bounded_read(path, max_bytes) }
-  claim before file_changes.snapshot(path, max_bytes) { rules.is_bounded_read(path, max_bytes) }
-  claim never uses files except [io.stat, io.read, file_changes.snapshot, Image.save]
-
-  // Changes only count as saved once they are, and a save that isn't made was declined or refused.
-  claim if old @image is some(was) and command is not :load(_) {
-    Image.save returned _
-      or (@image is some(now) and now.saved == was.saved and now.file_name == was.file_name)
-  }
-
+  // Files. A save that isn't made was declined or refused.
+  claim never uses files except [files.read, Image.save]
+  claim before Image.save(image, destination) { may_save(command, old self, image, destination) }
   claim if command is :save(_) and succeeds {
     Image.save returned _ or dialog.confirm returned false
   }
 
-  // It takes a yes to leave unsaved changes, or to load over them. A copy only reads an image.
-  claim if old @image is some(was) and was.memory != was.saved {
-    dialog.confirm(_, "Discard them?") returned true
-      or ((fails or result == :carry_on) and (command is :copy(_, _) or Image.load never called))
-  }
+  claim if command is :load(file_name) and succeeds { loads_the_file(file_name, old self, self) }
 
-  // A load gives the image that the named file holds, unless it's declined or refused.
-  claim if command is :load(file_name) and succeeds {
-    (dialog.confirm returned false and @image == old @image)
-      or any Image.load(name) returned image { name == file_name and @image == image }
-  }
+  // Unsaved changes.
+  claim remembers_unsaved_changes(command, old self, self)
+  claim asks_before_discarding(command, old self, stays_open: fails or result == :carry_on)
 
-  // A question that gets no answer refuses its command, which has then changed no file.
+  // Scripts. A question that gets no answer refuses its command, which has then changed no file.
   claim if dialog.confirm failed { fails and Image.save never called }
 
-  // A command that's refused changes nothing.
+  // The last three groups are promises that only README.md makes.
+
+  // Checking.
+  claim if command is :check { succeeds == passes_check(old self, self) }
+
+  // Limits. Naming a pipe, a device or a huge file can't hang the shell or fill its memory.
+  claim before io.read(path, max_bytes) { rules.is_bounded_read(path, max_bytes) }
+  claim before file_changes.snapshot(path, max_bytes) { rules.is_bounded_read(path, max_bytes) }
+  claim never uses files except [io.stat, io.read, file_changes.snapshot, Image.save]
+
+  // Refusals. A command that's refused changes nothing.
   claim if fails { @image == old @image }
 
   match command {

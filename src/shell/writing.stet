@@ -3,11 +3,12 @@ part of shell
 
 // Carries out a write, unless it wraps and the user says no. Returns whether it was made.
 fn Shell.submit(edit self, write: Write) -> Bool {
+  // Wrapping.
   claim before Image.apply(_, applied) {
     applied == write and (not pages.crosses_boundary(write) or last dialog.confirm returned true)
   }
 
-  // The only question is about this write, and what it would do to the layout in force.
+  // Reports. The only question is about this write, and what it would do to the layout in force.
   claim before dialog.confirm(warning, _) {
     pages.crosses_boundary(write)
       and old @image is some(image)
