@@ -1,6 +1,8 @@
 # eeprom
 
-A shell that reads and writes the fields of an EEPROM image by name. The image's first byte is its layout version, and your layout files say where the fields live under each version. A write that runs past the end of a page wraps to that page's start, as it does on the device, so the shell shows what it would change and asks first.
+This is a shell for firmware engineers who inspect and patch the EEPROM images of returned boards. It reads and writes an image's fields by name. The image's first byte is its layout version, and your layout files say where the fields live under each version. A write that runs past the end of a page wraps to that page's start, as it does on the device, so the shell shows what it would change and asks first.
+
+To patch an image, build the shell, and start it with your layouts and the image. From the project's top folder, this example changes one field, declines a write that would wrap, and saves the result as a new file.
 
     stet release -o out/eeprom
     out/eeprom examples/*.layout --image examples/board.bin
@@ -40,7 +42,8 @@ Tab completes commands and field names, and the arrow keys bring back earlier li
 | `check` | Says whether each checksum is ok, and is an error unless they all are. |
 | `seal` | Sets every checksum to its right value. |
 | `save [FILE]` | Saves the image. Until then, no file changes. |
-| `help`, `quit` | |
+| `help` | Lists the commands. |
+| `quit` | Leaves the shell. |
 
 You can pipe in a script, which stops at its first error. The line after a question is its answer, and has to be `y`, `yes`, `n` or `no`, in upper or lower case. A no declines that command, and the script carries on. Anything else there is an error, even a blank line or a comment, though those are skipped between commands. At a terminal, Enter alone answers no.
 
@@ -104,8 +107,8 @@ eeprom> check
 id_sum: ok
 body: ok
 cal: ok
-eeprom> save patched.bin
-saved patched.bin (32 bytes)
+eeprom> save sealed.bin
+saved sealed.bin (32 bytes)
 ```
 
 A checksum is ok if it holds the right value, and the image has all of its bytes and its range. A load warns of each one that isn't ok, and `save` warns and asks if there's any under the image's current version. To make a bad image on purpose, `write` a checksum like an unsigned number.
@@ -136,41 +139,40 @@ saved replacement.bin (64 bytes)
 
 Both fields have to be whole numbers, or both half-precision, flags, texts or bytes. Their address, width, sign, byte order and bit may differ. A half-precision value keeps its exact bits, and a text is taken without its trailing zeros. A checksum can't be copied. From there it's a `write`: it's refused if the value doesn't fit, and asks first if it would wrap.
 
-If a checksum that covers the field in FILE isn't ok, the value may be damaged. The copy warns of that checksum, and `seal` then asks first, as it does for an image that was loaded damaged.
+If a checksum that covers the field in FILE isn't ok, the value may be damaged. The copy warns of that checksum, and `seal` then asks first.
 
 ## What's proved
-Most of these are claims of `Shell.run`, which carries out every command (src/shell.stet), and of what it calls. No other code changes the image's bytes, or a file.
+`stet prove` proves everything in this list. Most of it is claimed of `Shell.run` (src/shell.stet), which carries out every command, and the rest is in the files that are named. The proofs start once a line or a layout has been read, and they don't rule out a crash.
 
-These gaps apply to every rule below:
-- Reading a typed line or a layout file, page size included, is only tested. The proofs start from what was read.
-- The wording of what's printed is only tested, including how a value is spelled.
-- It's only tested that a file which can be read or written isn't refused.
-- The proofs don't rule out a crash, which would lose unsaved changes.
+- **Where bytes land.** A `write`, a `copy` or a `poke` at address a puts byte i at the page's start plus (a + i) modulo the page size, and changes no other byte. Only these commands, `load` and `seal` change the image.
+- **Wrapping.** A write that crosses a page boundary is only made after its whole warning has been printed (src/dialog.stet) and you've said yes. Any other valid write is made without a question.
+- **Reports.** A write's warning and its report are built from a list that leaves out no field that changes, even one that the image cuts off (src/access.stet).
+- **No overlap.** No bit belongs to two fields of one layout (src/layouts.stet).
+- **Reading back.** After a `write` that didn't wrap, `read` prints the value written. After such a `copy`, the field reads as it does in FILE, apart from a text's trailing zeros. The layout's other fields hold what they did.
+- **Copying.** A `copy` is refused if FILE can't be loaded, either image lacks the field or cuts it off, the sorts differ, either is a checksum, or the value doesn't fit. Otherwise it's only refused if its warning can't be printed, or its question gets no answer.
+- **Values.** A field's bytes stand for its value in its type's byte order and sign (src/values.stet). A whole number, a checksum, a text or a list of bytes is stored whole or refused (src/notation.stet).
+- **Checking.** `check` succeeds just if the image's version has checksums and they're all ok. A `sum8` brings the sum to 0 (src/checksums.stet).
+- **Sealing.** After a `seal` that wasn't refused or declined, every checksum is ok, and no other byte has changed. None of its writes wraps. It's only refused if there are no checksums, one is cut off, or its question can't be asked or gets no answer.
+- **Damage.** If a checksum isn't ok, a load warns, and a save takes a warning and a yes. A seal takes a warning and a yes in the three cases under Checksums, until you've given that yes or loaded another image.
+- **Files.** `load` gives the bytes of the named file. Only `save` changes a file, by handing the whole image to the library's safe replace. That takes a yes, unless the file was missing, or was the image's own and unchanged.
+- **Limits.** `load`, `copy` and `save` read no more than 64 MiB of a file, and look first that it isn't a pipe or a device.
+- **Unsaved changes.** `load` and `quit` only drop them after a yes. The end of the input is an error while there are any, unless it comes twice in a row (src/main.stet).
+- **Scripts.** A script only gets past a question if its next line is y, yes, n or no (src/dialog.stet). Otherwise that command changes no file, and no more lines are read (src/main.stet).
+- **Closed pipes.** No command runs once standard output is known to have lost anything to a closed pipe, and the shell asks about that before each one (src/main.stet).
+- **Refusals.** A command that's refused leaves the image as it was.
 
-The rules:
-- **Where bytes land.** A `write`, a `copy` or a `poke` at address a puts byte i at the page's start plus (a + i) modulo the page size, and changes no other byte. Where a long write lands on a byte twice, the later one stays. The page size is that of the image's version as the command begins. Only these commands, `load` and `seal` change a byte.
-- **The warning.** A write that crosses a page boundary is only made after its whole warning has been printed, and you've said yes. Any other valid write is made without a question. Printed means sent to standard error, or to standard output if only that leads to your terminal (src/dialog.stet). The warning, and the report of a write that's made, are built from a list of every field that changes, including one that the image cuts off (src/access.stet). That it lists nothing else is only tested.
-- **No overlap.** No bit belongs to two fields of one layout (src/layouts.stet). How many bytes each type takes is only tested, and so is that names are unique.
-- **Reading back.** After a `write` that didn't wrap, `read` of that name prints the value written, even if it's the version. The other fields of that layout hold what they did. Rounding a decimal to half precision is only tested, and so is refusing one that's too large.
-- **Copying.** After a `copy` that didn't wrap, the field reads as it does in FILE, apart from a text's trailing zeros. The other fields of that layout hold what they did. A copy changes no file, and the image keeps its own file. It's refused if FILE can't be loaded, either image lacks the field or cuts it off, the sorts differ, either is a checksum, or the value doesn't fit. Otherwise it's only refused if its warning can't be printed, or its question gets no answer.
-- **Values.** A field's bytes stand for its value in the byte order and sign that its type gives (src/values.stet). A whole number, a checksum, a text or a list of bytes is stored whole or refused, and is never cut down (src/notation.stet).
-- **Checking.** `check` succeeds if the image's version has checksums and they're all ok, and is refused otherwise. A checksum is ok if it holds the value worked out for its range, and the image cuts off neither it nor that range (src/checksums.stet). A `sum8` brings the sum to 0. That the CRCs are the ones in the table is only tested.
-- **Sealing.** After a `seal` that wasn't refused or declined, every checksum is ok, and no byte outside the checksums has changed (src/sealing.stet). None of its writes crosses a page boundary. It's only refused if there are no checksums, one is cut off, or its question can't be asked or gets no answer. Finding a checksum that covers itself, and refusing its layout, is only tested.
-- **Damage.** If a checksum of the image's current version isn't ok, a load warns of it, and a save takes a warning and a yes. Those warnings are built from a list of every such checksum. A seal takes a warning and a yes in the three cases below, until you've given that yes or loaded another image. The warning at the copy itself is only tested, and so is that a sound image gets neither question.
-  - A checksum wasn't ok when the image was loaded.
-  - The image was loaded with a version that has no layout, and mending that byte alone wouldn't have made its checksums ok.
-  - A value was copied in, and a checksum that covered it in FILE wasn't ok.
-- **Files.** `load` gives the bytes of the named file. Only `save` changes a file, and all it does is hand the whole image to the library's safe replace. That takes a yes, unless the file was missing, or was the image's own and unchanged. `load`, `copy` and `save` read no more than 64 MiB of a file, and look first that it isn't a pipe or a device. What a crash or a second shell does to a save is only tested.
-- **Unsaved changes.** `load` and `quit` only drop them after a yes. The end of the input, such as Ctrl-D, is an error while there are any, unless it comes twice in a row (src/main.stet). That the shell stays open after that error is only tested, and so is Ctrl-C.
-- **Scripts.** A script only gets past a question if its next line is y, yes, n or no (src/dialog.stet). Otherwise that command changes no file, and no more lines are read (src/main.stet). That those four answers are always accepted is only tested. So are the program's exit codes, and that any other error, such as a failed `check`, stops a script.
-- **Closed pipes.** No command runs once standard output is known to have lost anything to a closed pipe, and the shell asks about that before each one (src/main.stet). That it then ends is only tested, and so is a closed pipe on standard error.
-- **Refusals.** A command that's refused leaves the image in the shell as it was.
+## What's only tested
+Nothing in this list is proved.
 
-## What's checked at run time, or only tested
-- That a value fits its field, and that a write lands inside the image, are checked on every write.
-- Half-precision decimals are tested on every finite value, and on both sides of every midpoint.
-- The CRCs are tested on the table's values and against a model that works a bit at a time. A script compares the 16-bit and 32-bit ones with Python's, and seals a 64 MiB image, a chain of 262,000 checksums, and 20,000 that each cover all the later ones.
-- Saving is tested against kills, power cuts, failing disks and a second shell.
-- Generated sessions are compared with a model of the specification, in every line that's printed and every file that's saved (src/model_session.tests). Each has three random layouts, with fields and checksums of every type and pages of 1 to 256 bytes. It switches among them by loads and writes, and copies fields between them. At a terminal, sessions include refused commands. Scripts are also run with a blank line, or another that's no answer, after a random question.
-- Completion and `dump` are tested on examples. Scripts try the built program at a real terminal, with standard error redirected or full, on a 512 KB image with 262,000 fields, and on one of 64 MiB.
-- Scripts also type lines on both sides of the terminal's limit, close each output's pipe with and without Ctrl-C, look at the modes of saved files, and time a `write`, a `poke` and a `read` of each of 262,000 fields.
+- **Input.** Tests cover reading commands and layout files, completion, Ctrl-C, and refusing a line that may have been cut. That includes a layout's page size, its unique names, the size of each type, and finding a checksum that covers itself.
+- **Output.** Tests cover the wording of all that's printed, how a value is spelled, `dump`, and that a report lists no field that didn't change.
+- **Half precision.** Rounding a decimal is tested on every finite value, and on both sides of every midpoint. Tests also cover refusing one that's too large.
+- **CRCs.** They're compared with the table's values and with a slow model, and the wider ones with Python's.
+- **Damage.** Tests cover the warning that a copy gives, and that a sound image gets no question.
+- **Files.** Saving is tested against kills, power cuts, failing disks and a second shell. Tests also cover modes, links, and that a file which can be read or written isn't refused.
+- **Stopping.** Tests cover the exit codes, that a script accepts those four answers and stops at any other error, that a terminal stays open after an error, and that a closed pipe on either output ends the shell.
+- **Size.** Tests run the built program on an image of 64 MiB, and on layouts of 262,000 fields.
+
+Every write also checks, as it runs, that its value fits the field and that it lands inside the image.
+
+`stet test --scripts` runs all of the tests. Those in src/end_to_end/ run whole sessions on a simulated machine, and compare random ones with a model of the specification. Those in test/ run the built program, at a real terminal where that matters.
