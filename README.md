@@ -142,7 +142,7 @@ Both fields have to be whole numbers, or both half-precision, flags, texts or by
 If a checksum that covers the field in FILE isn't ok, the value may be damaged. The copy warns of that checksum, and `seal` then asks first.
 
 ## What's proved
-`stet prove` proves everything in this list. Most of it is claimed of `Shell.run` (src/shell.stet), which carries out every command, and the rest is in the files that are named. The proofs start once a line or a layout has been read, and they don't rule out a crash.
+`stet prove` proves everything in this list. Most of it is claimed of `Shell.run` (src/shell.stet), which carries out every command, or of the functions that it calls. The proofs start once a line or a layout has been read, and they don't rule out a crash.
 
 - **Where bytes land.** A `write`, a `copy` or a `poke` at address a puts byte i at the page's start plus (a + i) modulo the page size, and changes no other byte. Only these commands, `load` and `seal` change the image.
 - **Wrapping.** A write that crosses a page boundary is only made after its whole warning has been printed (src/dialog.stet) and you've said yes. Any other valid write is made without a question.
