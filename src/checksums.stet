@@ -89,8 +89,7 @@ pub spec fn is_in_doubt(memory: [u8], layout: Layout, subject: Field) -> Bool {
 pub fn faults_covering(memory: [u8], layout: Layout, subject: Field) -> List<Finding> {
   claim result.is_empty() == not is_in_doubt(memory, layout, subject)
 
-  layout.fields.filter_map(field => {
-    if not coverage.covers(field, subject) { return none }
+  layout.fields.filter(field => coverage.covers(field, subject)).filter_map(field => {
     verdict = judge(memory, field)
     if verdict == :ok { none } else { Finding { name: field.name, verdict } }
   })

@@ -84,11 +84,12 @@ fn Shell.counterpart(self, field: Field, source: Image) -> Field {
     rules.field_named(field.name, @catalog, source.memory) == result
   }
 
-  found = @field_in(source, :source, field.name)
+  (name, file_name) = (field.name, source.file_name)
+  found = @field_in(source, :source, name)
   (here, there) = (values.sort_of(field.kind), values.sort_of(found.kind))
   if here != there {
     fail Refusal {
-      message: "{field.name} is {here.description} here, but {there.description} in {source.file_name}",
+      message: "{name} is {here.description} here, but {there.description} in {file_name}",
     }
   }
 
